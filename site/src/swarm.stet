@@ -1,0 +1,87 @@
+// How many shrimp are in each layer, and how they swim between layers.
+import ./signal { Call, Signal }
+import ./water { Layer, deepest_layer, layer_count }
+
+pub const billion = 1_000_000_000
+
+pub type Count = Int where 0 <= it <= billion
+type Percent = Int where 0 <= it <= 100
+
+// These are percentages of a layer's shrimp in one tick.
+const cruising_percent = 56
+const straying_percent = 7
+
+pub type Swarm { pub readonly counts: List<Int> }
+  claim @counts.size == layer_count
+  claim every count in @counts { count >= 0 }
+  claim @counts.sum() <= billion
+
+// A billion shrimp, resting near the bottom.
+pub fn Swarm.new() -> Swarm {
+  claim result.population() == billion
+
+  var counts = List.filled(layer_count, 0)
+  counts[deepest_layer - 3] = 100_000_000
+  counts[deepest_layer - 2] = 250_000_000
+  counts[deepest_layer - 1] = 350_000_000
+  counts[deepest_layer] = 300_000_000
+  Swarm { counts }
+}
+
+pub fn Swarm.population(self) -> Count { @counts.sum() }
+
+// The layer that the middle shrimp is in.
+pub fn Swarm.middle(self) -> Layer {
+  half = @population().ceil_div(2)
+  var passed = 0
+  for layer in 0..layer_count {
+    passed += @counts[layer]
+    if passed >= half { return layer }
+  }
+
+  deepest_layer
+}
+
+// Some of each layer follow the call that has reached it, and a few stray the other way.
+pub fn Swarm.swim(edit self, signal: Signal) {
+  claim @population() == old @population()
+
+  middle = @middle()
+  before = copy @counts
+  for layer in 0..layer_count {
+    invariant @counts.sum() == before.sum()
+
+    (rising, sinking) = swimmers(before[layer], layer, signal.heard_at(layer), middle)
+    if layer > 0 { @move(rising, layer, layer - 1) }
+    if layer < deepest_layer { @move(sinking, layer, layer + 1) }
+  }
+}
+
+fn Swarm.move(edit self, count: Int, from: Layer, to: Layer) {
+  require 0 <= count <= @counts[from]
+  claim @population() == old @population()
+
+  @counts[from] -= count
+  @counts[to] += count
+}
+
+// How many of a layer swim up, and how many down. Followers are rounded up, so that the last shrimp
+// in a layer isn't left behind.
+fn swimmers(count: Count, layer: Layer, call: Call, middle: Layer) -> (Int, Int) {
+  claim result.0 >= 0 and result.1 >= 0 and result.0 + result.1 <= count
+
+  following = (count * eagerness(layer, call, middle)).ceil_div(100)
+  straying = min(count * straying_percent / 100, count - following)
+  if call == :rise { (following, straying) } else { (straying, following) }
+}
+
+// Stragglers hurry and leaders dawdle, which keeps the swarm together. All of them slow down as
+// they run out of water.
+fn eagerness(layer: Layer, call: Call, middle: Layer) -> Percent {
+  (layers_behind, layers_left) = match call {
+    :rise => (layer - middle, layer)
+    :sink => (middle - layer, deepest_layer - layer)
+  }
+
+  min((cruising_percent + 6 * layers_behind).clamp(15, 90), 4 * layers_left * layers_left)
+}
