@@ -42,6 +42,16 @@ pub fn Swarm.middle(self) -> Layer {
   deepest_layer
 }
 
+// This is the only way that the population changes.
+pub fn Swarm.lose(edit self, losses: [Int]) {
+  proved require losses.size == layer_count
+  proved require every layer in 0..layer_count { 0 <= losses[layer] <= @counts[layer] }
+  claim every layer in 0..layer_count { @counts[layer] == old @counts[layer] - losses[layer] }
+  claim @population() == old @population() - losses.sum()
+
+  for layer in 0..layer_count { @counts[layer] -= losses[layer] }
+}
+
 // Some of each layer follow the call that has reached it, and a few stray the other way.
 pub fn Swarm.swim(edit self, signal: Signal) {
   claim @population() == old @population()
