@@ -14,7 +14,7 @@ pub fn hunt(edit shrimp: Swarm, surface_light: Light) -> List<Int> {
     (result[layer] > 0) == (is_bright(surface_light, layer) and old shrimp.counts[layer] > 0)
   }
 
-  claim shrimp.population() == old shrimp.population() - result.sum()
+  claim shrimp.counts.sum() == old shrimp.counts.sum() - result.sum()
 
   caught =
     List.filled_by(layer_count, layer => caught_from(shrimp.counts[layer], layer, surface_light))

@@ -18,7 +18,7 @@ pub type Swarm { pub readonly counts: List<Int> }
 
 // A billion shrimp, resting near the bottom.
 pub fn Swarm.new() -> Swarm {
-  claim result.population() == billion
+  claim result.counts.sum() == billion
 
   var counts = List.filled(layer_count, 0)
   counts[deepest_layer - 3] = 100_000_000
@@ -47,14 +47,14 @@ pub fn Swarm.lose(edit self, losses: [Int]) {
   proved require losses.size == layer_count
   proved require every layer in 0..layer_count { 0 <= losses[layer] <= @counts[layer] }
   claim every layer in 0..layer_count { @counts[layer] == old @counts[layer] - losses[layer] }
-  claim @population() == old @population() - losses.sum()
+  claim @counts.sum() == old @counts.sum() - losses.sum()
 
   for layer in 0..layer_count { @counts[layer] -= losses[layer] }
 }
 
 // Some of each layer follow the call that has reached it, and a few stray the other way.
 pub fn Swarm.swim(edit self, signal: Signal) {
-  claim @population() == old @population()
+  claim @counts.sum() == old @counts.sum()
 
   middle = @middle()
   before = copy @counts
@@ -69,7 +69,7 @@ pub fn Swarm.swim(edit self, signal: Signal) {
 
 fn Swarm.move(edit self, count: Int, from: Layer, to: Layer) {
   require 0 <= count <= @counts[from]
-  claim @population() == old @population()
+  claim @counts.sum() == old @counts.sum()
 
   @counts[from] -= count
   @counts[to] += count
@@ -80,18 +80,25 @@ fn Swarm.move(edit self, count: Int, from: Layer, to: Layer) {
 fn swimmers(count: Count, layer: Layer, call: Call, middle: Layer) -> (Int, Int) {
   claim result.0 >= 0 and result.1 >= 0 and result.0 + result.1 <= count
 
-  following = (count * eagerness(layer, call, middle)).ceil_div(100)
-  straying = min(count * straying_percent / 100, count - following)
-  if call == :rise { (following, straying) } else { (straying, following) }
-}
-
-// Stragglers hurry and leaders dawdle, which keeps the swarm together. All of them slow down as
-// they run out of water.
-fn eagerness(layer: Layer, call: Call, middle: Layer) -> Percent {
   (layers_behind, layers_left) = match call {
     :rise => (layer - middle, layer)
     :sink => (middle - layer, deepest_layer - layer)
   }
 
+  following = (count * eagerness(layers_behind, layers_left)).ceil_div(100)
+
+  // Stragglers never stray, or a few would wander from a resting swarm all the way into daylight.
+  straying = if layers_behind > 3 {
+    0
+  } else {
+    min(count * straying_percent / 100, count - following)
+  }
+
+  if call == :rise { (following, straying) } else { (straying, following) }
+}
+
+// Stragglers hurry and leaders dawdle, which keeps the swarm together. All of them slow down as
+// they run out of water.
+fn eagerness(layers_behind: Int, layers_left: Layer) -> Percent {
   min((cruising_percent + 6 * layers_behind).clamp(15, 90), 4 * layers_left * layers_left)
 }

@@ -1,0 +1,78 @@
+// A month at sea: its weather, the swarm, and a record of all that has happened so far.
+import ./calendar { month_ticks }
+import ./hunger { Belly }
+import ./patches { Patch }
+import ./sea { Sea }
+import ./signal { Call }
+import ./sky { Sky }
+import ./water { layer_count }
+
+// A month ends early if the swarm falls below this.
+pub const smallest_swarm = 10_000_000
+
+// The state of the sea at one tick, and what happened on the way to it.
+pub data Sounding {
+  call: Call,
+  counts: List<Int>,
+  caught: List<Int>,
+  food: List<Int>,
+  eaten: Int,
+  belly: Belly,
+  alive: Int,
+  hunted: Int,
+  starved: Int,
+}
+
+pub type Month {
+  pub readonly seed: Int,
+  pub readonly sky: Sky,
+  pub readonly patches: List<Patch>,
+  pub readonly sea: Sea,
+  // There's one for each tick, from 0 up to now.
+  pub readonly soundings: List<Sounding>,
+}
+
+pub fn Month.new(seed: Int) -> Month {
+  start = Sea()
+  nothing = List.filled(layer_count, 0)
+  soundings: List<Sounding> = [sound(start, sea.Events { caught: nothing, eaten: nothing })]
+  Month { seed, sky: Sky.from_seed(seed), patches: patches.from_seed(seed), sea: start, soundings }
+}
+
+pub fn Month.tick(self) -> Int { @soundings.size - 1 }
+
+pub fn Month.alive(self) -> Int { @sea.swarm.population() }
+
+pub fn Month.is_over(self) -> Bool { @tick() >= month_ticks or @alive() < smallest_swarm }
+
+pub fn Month.advance(edit self, call: Call) {
+  if @is_over() { return }
+  next = @tick() + 1
+  events = @sea.advance(call, @sky.light_at(next), patches.bloom_at(@patches, next))
+  @soundings.push(sound(@sea, events))
+}
+
+// The soundings that would follow if this call were kept up.
+pub fn Month.forecast(self, call: Call, ticks: Int) -> List<Sounding> {
+  var future = copy @sea, soundings = List<Sounding>()
+  for tick in @tick() + 1..=@tick() + ticks {
+    events = future.advance(call, @sky.light_at(tick), patches.bloom_at(@patches, tick))
+    soundings.push(sound(future, events))
+  }
+
+  soundings
+}
+
+fn sound(now: Sea, events: sea.Events) -> Sounding {
+  Sounding {
+    call: now.signal.heard_at(0),
+    counts: now.swarm.counts,
+    caught: events.caught,
+    food: now.food.amounts,
+    eaten: events.eaten.sum(),
+    belly: now.belly,
+    alive: now.swarm.population(),
+    hunted: now.hunted,
+    starved: now.starved,
+  }
+}

@@ -1,0 +1,70 @@
+// These tests play whole months, to check that the game rewards what it's meant to.
+
+pub fn play(seed: Int, player: fn(Month) -> Bool) -> Month {
+  var month = Month(seed)
+  while not month.is_over() {
+    month.advance(if player(month) { :rise } else { :sink })
+  }
+
+  month
+}
+
+// Calls from four in the afternoon until two in the morning, whatever the moon is doing.
+pub fn by_the_clock(month: Month) -> Bool { 40 <= month.tick() % 240 < 140 }
+
+// Once an hour, tries some ways to spend the next nine, and begins the best of them.
+pub fn play_carefully(seed: Int) -> Month {
+  var month = Month(seed)
+  plans = [(0, 0), (0, 10), (0, 20), (0, 40), (0, 60), (10, 20), (10, 40), (20, 40), (20, 70)]
+  while not month.is_over() {
+    (from, to) = plans.max_by(plan => worth(month, plan.0, plan.1)) else panic("there are plans")
+    for _ in 0..10 {
+      month.advance(if from == 0 and to > 0 { :rise } else { :sink })
+    }
+  }
+
+  month
+}
+
+fn worth(month: Month, call_from: Int, call_to: Int) -> Int {
+  var future = copy month.sea
+  for step in 0..90 {
+    tick = month.tick() + 1 + step
+    call: Call = if call_from <= step < call_to { :rise } else { :sink }
+    _ = future.advance(call, month.sky.light_at(tick), patches.bloom_at(month.patches, tick))
+  }
+
+  future.swarm.population() + 100 * future.belly
+}
+
+test "a swarm that's never called is never hunted, and starves" {
+  month = play(1, _ => false)
+  expect month.sea.hunted == 0
+  expect month.alive() < smallest_swarm and month.tick() < month_ticks
+}
+
+test "a swarm that's never sent down is eaten within ten days" {
+  month = play(1, _ => true)
+  expect month.sea.hunted > 990_000_000 and month.tick() < 2400
+}
+
+test "ignoring the moon loses over half of the swarm, and care saves three quarters" {
+  set_time_limit(120s)
+  seed = each(1..=3)
+  expect 100_000_000 < play(seed, month => by_the_clock(month)).alive() < 500_000_000
+  expect play_carefully(seed).alive() > 750_000_000
+}
+
+test "a month stops after 28 days" {
+  var month = play(1, it => by_the_clock(it))
+  month.advance(:rise)
+  expect month.tick() == 6720
+}
+
+test "a forecast is what then happens" {
+  var month = Month(1)
+  for _ in 0..300 { month.advance(:sink) }
+  forecast = month.forecast(:rise, 100)
+  for _ in 0..100 { month.advance(:rise) }
+  expect month.soundings[301..] == forecast
+}
