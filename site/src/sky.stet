@@ -1,7 +1,7 @@
 // The sun, the moon and the clouds, and the light that they put on the water.
 import math { tau }
 import random
-import ./calendar { midnight_of, month_ticks, ticks_per_day, ticks_per_hour }
+import ./calendar { midnight_of, month_ticks, night_count, ticks_per_day, ticks_per_hour }
 import ./light { Light, noon_light }
 
 const starlight = 60.0
@@ -59,6 +59,16 @@ pub fn sun_height(tick: Int) -> F64 { (tau * F64(tick) / F64(ticks_per_day)).cos
 // The moon falls behind the sun as it ages, so it rises later each night.
 pub fn moon_height(tick: Int) -> F64 {
   (tau * (F64(tick) / F64(ticks_per_day) - moon_age(tick))).cos()
+}
+
+// The ticks from `first` to `last` at which the moon is highest. It falls a whole day behind the
+// sun in a month, so it peaks one time fewer than the sun does.
+pub fn moon_peaks(first: Int, last: Int) -> List<Int> {
+  peaks = List.filled_by(
+    night_count + 2,
+    i => ((i - 1) * month_ticks - midnight_of(1)) / (night_count - 1),
+  )
+  peaks.filter(tick => first <= tick <= last)
 }
 
 // This goes from 0 at the new moon, through 0.5 at the full moon, toward 1.

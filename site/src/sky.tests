@@ -31,3 +31,9 @@ test "clouds only ever darken, and spare the first night" (seed: u16, tick: u16)
 }
 
 expect Sky.from_seed(1) != Sky.from_seed(2)
+
+test "the moon is overhead at each of its peaks" {
+  peaks = moon_peaks(0, month_ticks)
+  expect peaks.size == 27 and peaks.has(midnight_of(15))
+  expect peaks.all(tick => moon_height(tick) > 0.999)
+}
