@@ -16,4 +16,4 @@ body { background: var(--abyss) }
 }
 
 .stage { position: relative; flex: 1; min-height: 0 }
-.stage canvas { position: absolute; width: 100%; height: 100% }
+.stage canvas { position: absolute; width: 100%; height: 100%; cursor: pointer; touch-action: none }

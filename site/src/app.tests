@@ -1,11 +1,42 @@
-import test_tabs { css, open_tab, wait }
+import test_tabs { css, wait }
+import ./helpers { is_ringing, open_game, sea_color }
 
-test "the water is bright down to 210 meters at noon, and dark at midnight" with test_tabs {
-  tab = open_tab("/")
-  tab.resize(1280, 800)
-  wait(50ms)
-  sea = css("#sea")
-  expect tab.color_at(sea, 480.0, 585.0).b > 60
-  expect tab.color_at(sea, 480.0, 610.0).b < 40
-  expect tab.color_at(sea, 864.0, 140.0).b < 60
+with test_tabs
+
+test "the water is bright down to 210 meters at noon, and dark at midnight" {
+  tab = open_game()
+  wait(250ms)
+  expect sea_color(tab, -0.5, 204.0).b > 60
+  expect sea_color(tab, -0.5, 216.0).b < 40
+  expect sea_color(tab, 12.0, 90.0).b < 50
+}
+
+test "the call reaches the shallows before the deep, and so does the silence after it" {
+  tab = open_game()
+  wait(250ms)
+  tab.key_down("space")
+  wait(500ms)
+  expect sea_color(tab, 0.0, 25.0).r > 240 and sea_color(tab, 0.0, 125.0).r < 150
+  tab.key_up("space")
+  wait(500ms)
+  expect sea_color(tab, 0.0, 25.0).r < 150 and sea_color(tab, 0.0, 125.0).r > 240
+}
+
+test "the bell rings until the last key or finger is let go" {
+  tab = open_game()
+  tab.key_down("up")
+  tab.point_at(css("#sea"), 100.0, 300.0)
+  tab.pointer_down()
+  tab.key_up("up")
+  expect is_ringing(tab)
+  tab.pointer_up()
+  expect not is_ringing(tab)
+}
+
+test "a touch that's interrupted stops the bell" {
+  tab = open_game()
+  tab.finger_down(css("#sea"), 100.0, 300.0)
+  expect is_ringing(tab)
+  tab.cancel_touch()
+  expect not is_ringing(tab)
 }

@@ -45,6 +45,11 @@ pub fn Month.alive(self) -> Int { @sea.swarm.population() }
 
 pub fn Month.is_over(self) -> Bool { @tick() >= month_ticks or @alive() < smallest_swarm }
 
+// A layer hears what was called as many ticks before as it is layers down.
+pub fn Month.heard_at(self, tick: Int, layer: Int) -> Call {
+  if tick < layer { :sink } else { @soundings[tick - layer].call }
+}
+
 pub fn Month.advance(edit self, call: Call) {
   if @is_over() { return }
   next = @tick() + 1

@@ -68,3 +68,11 @@ test "a forecast is what then happens" {
   for _ in 0..100 { month.advance(:rise) }
   expect month.soundings[301..] == forecast
 }
+
+test "the record of calls gives what each layer is hearing" (calls: List<Call>) {
+  var month = Month(1)
+  for call in calls { month.advance(call) }
+  for layer in 0..30 {
+    expect month.heard_at(month.tick(), layer) == month.sea.signal.heard_at(layer)
+  }
+}

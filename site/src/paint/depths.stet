@@ -33,9 +33,17 @@ pub fn paint(pen: Pen, plot: Plot, weather: Sky, step: Int, strength: F64 = 1.0)
     pen,
     plot,
     ticks,
-    (i, layer) => tints[i].at(0.24 + F64(light.glare(lights[i], layer)) / 1300.0),
+    (i, layer) => tints[i].at(
+      shaft(ticks[i], layer) * (0.26 + F64(light.glare(lights[i], layer)) / 1300.0)
+    ),
   )
   pen.restore()
+}
+
+// Waves break the light into slanting shafts.
+fn shaft(tick: Int, layer: Int) -> F64 {
+  across = F64(tick) + 0.35 * F64(layer)
+  1.0 + 0.08 * (0.83 * across).sin() * (0.19 * across).sin()
 }
 
 fn paint_dark_water(pen: Pen, plot: Plot) {

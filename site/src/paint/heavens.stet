@@ -7,7 +7,7 @@ import ../sky { Cloud, Sky }
 import ./brush { Color, Pen, pale }
 
 const night_sky = Color { red: 7, green: 12, blue: 34 }
-const dusk_sky = Color { red: 176, green: 92, blue: 98 }
+const dusk_sky = Color { red: 226, green: 128, blue: 104 }
 const day_sky = Color { red: 92, green: 164, blue: 214 }
 const sunshine = Color { red: 255, green: 240, blue: 190 }
 const eclipsed_moon = Color { red: 176, green: 72, blue: 48 }
@@ -17,14 +17,14 @@ pub fn paint(pen: Pen, plot: Plot, weather: Sky) {
   paint_air(pen, plot)
   paint_stars(pen, plot)
   height = plot.surface - plot.top
-  (y, radius) = (plot.top + 0.4 * height, 0.17 * height)
+  (y, radius) = (plot.top + 0.5 * height, 0.16 * height)
   noons = plot.ticks(ticks_per_day)
   for peak in sky.moon_peaks(noons[0], noons[noons.size - 1]) {
     paint_moon_at_its_peak(pen, plot, peak, y, radius)
   }
 
   for noon in noons {
-    brush.halo(pen, plot.x(F64(noon)), y, 4.0 * radius, sunshine.at(0.8))
+    brush.halo(pen, plot.x(F64(noon)), y, 3.2 * radius, sunshine.at(0.8))
     brush.dot(pen, plot.x(F64(noon)), y, radius, sunshine)
   }
 
@@ -48,6 +48,14 @@ fn paint_air(pen: Pen, plot: Plot) {
 
   pen.fill_style = air
   pen.fill_rect(plot.left, plot.top, plot.width, plot.surface - plot.top)
+
+  // The color gathers at the horizon, and fades into the page above.
+  zenith = pen.create_linear_gradient(0, plot.top, 0, plot.surface)
+  zenith.add_color_stop(0, brush.abyss.css())
+  zenith.add_color_stop(0.55, night_sky.at(0.62).css())
+  zenith.add_color_stop(1, night_sky.at(0.05).css())
+  pen.fill_style = zenith
+  pen.fill_rect(plot.left, plot.top, plot.width, plot.surface - plot.top)
 }
 
 fn paint_stars(pen: Pen, plot: Plot) {
@@ -63,9 +71,9 @@ fn paint_stars(pen: Pen, plot: Plot) {
 
 fn paint_moon_at_its_peak(pen: Pen, plot: Plot, tick: Int, y: F64, radius: F64) {
   age = sky.moon_age(tick)
-  is_lost_in_the_sun = age < 0.05 or age > 0.95
+  is_lost_in_the_sun = age < 0.1 or age > 0.9
   if is_lost_in_the_sun { return }
-  brush.halo(pen, plot.x(F64(tick)), y, 3.5 * radius, pale.at(sky.moonlight(tick) / 1500.0))
+  brush.halo(pen, plot.x(F64(tick)), y, 3.2 * radius, pale.at(sky.moonlight(tick) / 1500.0))
   paint_moon(pen, plot.x(F64(tick)), y, radius, tick)
 }
 
@@ -94,7 +102,7 @@ fn paint_cloud(pen: Pen, plot: Plot, cloud: Cloud) {
   (middle, reach) = (plot.x(F64(cloud.middle)), 0.85 * F64(cloud.half_ticks) * plot.tick_width())
   if middle + 2.0 * reach < plot.left or middle - 2.0 * reach > plot.left + plot.width { return }
   height = plot.surface - plot.top
-  base = plot.top + 0.74 * height
+  base = plot.top + 0.78 * height
   pen.begin_path()
   for puff in -4..=4 {
     across = F64(puff) / 5.0
@@ -104,5 +112,5 @@ fn paint_cloud(pen: Pen, plot: Plot, cloud: Cloud) {
     pen.ellipse(middle + across * reach, base, max(0.24 * reach, tall), tall, 0, pi, tau)
   }
 
-  brush.fill(pen, night_cloud.toward(pale, sky.sun_height(cloud.middle) + 0.3).at(0.92))
+  brush.fill(pen, night_cloud.toward(pale, 0.6 * sky.sun_height(cloud.middle) + 0.2).at(0.92))
 }

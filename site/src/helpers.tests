@@ -1,0 +1,18 @@
+import test_tabs { BrowserTab, TestColor, css, open_blank_tab }
+
+// An hour of the game is half a second. At four frames a second, each frame is five ticks.
+pub fn open_game() -> BrowserTab {
+  tab = open_blank_tab()
+  tab.resize(1280, 800)
+  tab.set_frame_rate(4)
+  tab.visit("/?sea=1")
+  tab
+}
+
+pub fn is_ringing(tab: BrowserTab) -> Bool { tab.name_of(css("#sea")).contains("ringing") }
+
+// The sea's color at a depth, some hours from now. At 1280 pixels wide, an hour is 32 of them.
+pub fn sea_color(tab: BrowserTab, hours: F64, meters: F64) -> TestColor {
+  height = tab.bounding_box(css("#sea")).height
+  tab.color_at(css("#sea"), 480.0 + 32.0 * hours, height * (0.16 + 0.84 * meters / 300.0))
+}
