@@ -40,3 +40,22 @@ test "a touch that's interrupted stops the bell" {
   tab.cancel_touch()
   expect not is_ringing(tab)
 }
+
+test "a patch is green until the swarm has eaten it" {
+  is_called = each(false, true)
+  tab = open_game()
+  wait(1s)
+  if is_called { tab.key_down("space") }
+  wait(5500ms)
+  expect (sea_color(tab, 2.2, 9.0).g > 45) == not is_called
+}
+
+test "the trail turns red where the dawn caught the swarm, and is gold before that" {
+  tab = open_game()
+  wait(2s)
+  tab.key_down("space")
+  wait(9s)
+  (by_night, by_day) = (sea_color(tab, -7.0, 15.0), sea_color(tab, -3.0, 15.0))
+  expect by_night.r > 150 and by_night.g > by_night.b
+  expect by_day.r > 220 and by_day.g < by_day.b
+}

@@ -68,6 +68,17 @@ pub fn Month.forecast(self, call: Call, ticks: Int) -> List<Sounding> {
   soundings
 }
 
+// The food in each layer for some ticks to come, if none of it is eaten.
+pub fn Month.food_outlook(self, ticks: Int) -> List<List<Int>> {
+  var food = copy @sea.food, outlook = List<List<Int>>()
+  for tick in @tick() + 1..=@tick() + ticks {
+    food.regrow(patches.bloom_at(@patches, tick))
+    outlook.push(food.amounts)
+  }
+
+  outlook
+}
+
 fn sound(now: Sea, events: sea.Events) -> Sounding {
   Sounding {
     call: now.signal.heard_at(0),

@@ -76,3 +76,10 @@ test "the record of calls gives what each layer is hearing" (calls: List<Call>) 
     expect month.heard_at(month.tick(), layer) == month.sea.signal.heard_at(layer)
   }
 }
+
+test "the outlook for food is right if the swarm stays away" {
+  var month = Month(1)
+  outlook = month.food_outlook(200)
+  for _ in 0..200 { month.advance(:sink) }
+  expect month.soundings[1..].map(sounding => sounding.food) == outlook
+}

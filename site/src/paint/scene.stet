@@ -4,7 +4,9 @@ import ../plot { Plot }
 import ../signal { Call }
 import ./brush { Pen }
 import ./depths
+import ./fish
 import ./heavens
+import ./plankton
 import ./shrimp
 import ./trail
 
@@ -25,8 +27,12 @@ pub fn paint(pen: Pen, width: F64, height: F64, month: Month, call: Call, progre
   heavens.paint(pen, plot, month.sky)
   depths.paint(pen, plot, month.sky, 1)
   depths.paint_scale(pen, plot)
+  plankton.paint(pen, plot, month)
+  fish.paint(pen, plot, month.sky, now)
   trail.paint(pen, plot, month, 1)
+  fish.paint_catch(pen, plot, month, 1)
   shrimp.paint_course(pen, plot, now, forecast)
   shrimp.paint_call(pen, plot, month.sea.signal, call, now)
   shrimp.paint(pen, plot, month, forecast[0], now)
+  fish.paint_sparks(pen, plot, month, now)
 }
