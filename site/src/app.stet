@@ -1,9 +1,12 @@
 import ./game
+import ./gauges { Counsel, Gauges }
 import ./stage { Stage }
 
 view Page() {
   <main class="game dark" on.keydown={press(event)} on.keyup={game.release(:key(event.key))}>
+    <header><Gauges/></header>
     <div class="stage"><Stage/></div>
+    <Counsel/>
   </main>
 }
 

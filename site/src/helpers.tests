@@ -16,3 +16,9 @@ pub fn sea_color(tab: BrowserTab, hours: F64, meters: F64) -> TestColor {
   height = tab.bounding_box(css("#sea")).height
   tab.color_at(css("#sea"), 480.0 + 32.0 * hours, height * (0.16 + 0.84 * meters / 300.0))
 }
+
+pub fn text_of(tab: BrowserTab, selector: Str) -> Text { tab.texts(css(selector)).join("|") }
+
+pub fn figure(tab: BrowserTab, selector: Str) -> Int {
+  text_of(tab, selector).replace(",", "").to_int() else panic("it isn't a number")
+}

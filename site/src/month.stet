@@ -57,10 +57,11 @@ pub fn Month.advance(edit self, call: Call) {
   @soundings.push(sound(@sea, events))
 }
 
-// The soundings that would follow if this call were kept up.
-pub fn Month.forecast(self, call: Call, ticks: Int) -> List<Sounding> {
+// The soundings that would follow if these calls were made, one in each tick.
+pub fn Month.forecast(self, calls: [Call]) -> List<Sounding> {
   var future = copy @sea, soundings = List<Sounding>()
-  for tick in @tick() + 1..=@tick() + ticks {
+  for ahead, call in calls {
+    tick = @tick() + 1 + ahead
     events = future.advance(call, @sky.light_at(tick), patches.bloom_at(@patches, tick))
     soundings.push(sound(future, events))
   }

@@ -64,7 +64,7 @@ test "a month stops after 28 days" {
 test "a forecast is what then happens" {
   var month = Month(1)
   for _ in 0..300 { month.advance(:sink) }
-  forecast = month.forecast(:rise, 100)
+  forecast = month.forecast(List.filled(100, Call.rise))
   for _ in 0..100 { month.advance(:rise) }
   expect month.soundings[301..] == forecast
 }

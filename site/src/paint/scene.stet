@@ -22,7 +22,7 @@ pub fn paint(pen: Pen, width: F64, height: F64, month: Month, call: Call, progre
   ticks_wide = (width / 3.2).clamp(200.0, 480.0)
   first_tick = now - present_share * ticks_wide
   plot = Plot { first_tick, ticks_wide, width, surface: sky_share * height, bottom: height }
-  forecast = month.forecast(call, course_ticks)
+  forecast = month.forecast(List.filled(course_ticks, call))
 
   heavens.paint(pen, plot, month.sky)
   depths.paint(pen, plot, month.sky, 1)

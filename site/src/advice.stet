@@ -1,0 +1,79 @@
+// What the player most needs to be told just now.
+import ./calendar { ticks_per_hour }
+import ./hunger
+import ./month { Month }
+import ./signal { Call }
+import ./sky
+
+pub table Advice | words: Str                                         | is_urgent: Bool {
+  hunted         | "Hunters are in the swarm! Only the dark is safe." | true
+  let_go         | "Light ahead. Let go now, so they have time to dive." | true
+  starving       | "They’re starving. Steer them into the green."     | true
+  feeding        | "Supper! Short holds keep them hovering at one depth." | false
+  passing        | "Your call is on its way down…"                    | false
+  rising         | "They’ve heard you. Up they come."                 | false
+  grazed         | "They’ve eaten this water bare. It takes two days to regrow." | false
+  hushing        | "The silence takes time to reach them too."        | false
+  sinking        | "Down they go, into the dark."                     | false
+  call_now       | "Dark water ahead. Hold now: the call takes hours to reach them." | false
+  keep_still     | "Safe in the deep. Wait for the light to fade."    | false
+}
+
+// The swarm is at home when its middle is this deep, and at the top when it's this shallow.
+const home_layer = 25
+const top_layer = 2
+
+// A call has to last about this long to bring the swarm all the way up.
+const climb_hours = 4
+
+pub fn advise(month: Month, call: Call) -> Advice {
+  latest = month.soundings[month.tick()]
+  middle = month.sea.swarm.middle()
+  if latest.caught.sum() > latest.alive / 20_000 { return :hunted }
+  if call == :rise and not is_safe_to_call(month, 1) { return :let_go }
+  if latest.eaten > latest.alive / 5 { return :feeding }
+  if latest.belly < hunger.starving_below { return :starving }
+  if month.sea.signal.heard_at(middle) == :rise {
+    if call == :sink { return :hushing }
+    return if middle <= top_layer { :grazed } else { :rising }
+  }
+
+  if call == :rise { return :passing }
+  if middle < home_layer { return :sinking }
+  is_night_coming = sky.sun_height(month.tick() + climb_hours * ticks_per_hour) < 0.0
+  if is_night_coming and is_safe_to_call(month, climb_hours) { :call_now } else { :keep_still }
+}
+
+// Whether hunters would take next to nothing if the call went on for some hours and then stopped.
+fn is_safe_to_call(month: Month, hours: Int) -> Bool {
+  calls =
+    List.filled(hours * ticks_per_hour, Call.rise) + List.filled(7 * ticks_per_hour, Call.sink)
+  month.forecast(calls).sum(sounding => sounding.caught.sum()) <= month.alive() / 1000
+}
+
+test "doing as it says gets a swarm fed and home on the first night" {
+  var month = Month(1), call = Call.sink, heard = List<Advice>()
+  for _ in 0..240 {
+    advice = advise(month, call)
+    if heard.last() != advice { heard.push(advice) }
+    if advice == :call_now { call = :rise }
+    if advice == :let_go { call = :sink }
+    month.advance(call)
+  }
+
+  expect heard == [
+    :keep_still, :call_now, :passing, :rising, :feeding, :grazed, :let_go, :hushing, :feeding,
+    :sinking, :keep_still,
+  ]
+  expect month.alive() > 999_000_000 and month.sea.belly > hunger.full_belly / 2
+}
+
+test "it warns of hunters and of hunger" {
+  var exposed = Month(1), unfed = Month(1)
+  for _ in 0..240 {
+    exposed.advance(:rise)
+    unfed.advance(:sink)
+  }
+
+  expect advise(exposed, :rise) == :hunted and advise(unfed, :sink) == :starving
+}
