@@ -40,8 +40,22 @@ pub fn advise(month: Month, call: Call) -> Advice {
 
   if call == :rise { return :passing }
   if middle < home_layer { return :sinking }
+  if is_time_to_call(month) { :call_now } else { :keep_still }
+}
+
+// The call of a player who does just what the advice says.
+pub fn obedient_call(month: Month) -> Call {
+  should_call = match month.sea.signal.heard_at(0) {
+    :rise => is_safe_to_call(month, 1)
+    :sink => is_time_to_call(month)
+  }
+
+  if should_call { :rise } else { :sink }
+}
+
+fn is_time_to_call(month: Month) -> Bool {
   is_night_coming = sky.sun_height(month.tick() + climb_hours * ticks_per_hour) < 0.0
-  if is_night_coming and is_safe_to_call(month, climb_hours) { :call_now } else { :keep_still }
+  month.sea.swarm.middle() >= home_layer and is_night_coming and is_safe_to_call(month, climb_hours)
 }
 
 // Whether hunters would take next to nothing if the call went on for some hours and then stopped.

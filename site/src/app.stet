@@ -1,18 +1,47 @@
+import icons { Icon }
+import widgets/dialog
 import ./game
 import ./gauges { Counsel, Gauges }
+import ./menus { PauseMenu, Title }
 import ./stage { Stage }
 
 view Page() {
-  <main class="game dark" on.keydown={press(event)} on.keyup={game.release(:key(event.key))}>
-    <header><Gauges/></header>
-    <div class="stage"><Stage/></div>
-    <Counsel/>
+  <main class="dark" on.keydown={press(event)} on.keyup={game.release(:key(event.key))}>
+    <Game/>
+    <dialog.ConfirmDialog/>
   </main>
 }
 
+view Game() {
+  live has_begun = game.phase != :title
+
+  <div class="game">
+    if @has_begun {
+      <header>
+        <Gauges/>
+        <div class="tools">
+          <button class="ghost icon" aria-label="Pause" on.click={game.pause()}>
+            <Icon name={icons.pause}/>
+          </button>
+        </div>
+      </header>
+    }
+    <div class="stage">
+      <Stage/>
+      if not @has_begun { <Title/> }
+    </div>
+    if @has_begun { <Counsel/> }
+    if game.phase == :paused { <PauseMenu/> }
+  </div>
+}
+
 fn press(event: KeyEvent) {
-  if event.key is " " | "ArrowUp" {
-    event.prevent_default()
-    game.hold(:key(event.key))
+  if game.phase != :playing or event.ctrl or event.meta or event.alt { return }
+  match event.key {
+    " " | "ArrowUp" => game.hold(:key(event.key))
+    "p" | "P" | "Escape" => game.pause()
+    else => return
   }
+
+  event.prevent_default()
 }

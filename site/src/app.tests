@@ -13,7 +13,6 @@ test "the water is bright down to 210 meters at noon, and dark at midnight" {
 
 test "the call reaches the shallows before the deep, and so does the silence after it" {
   tab = open_game()
-  wait(250ms)
   tab.key_down("space")
   wait(500ms)
   expect sea_color(tab, 0.0, 25.0).r > 240 and sea_color(tab, 0.0, 125.0).r < 150

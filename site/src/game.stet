@@ -1,28 +1,98 @@
 // The game that's being played, and its clock.
-import ./month { Month }
+import router
+import ./advice
+import ./month { Month, Seed }
 import ./signal { Call }
 
-const ticks_per_second = 20.0
+pub type Phase = title | playing | paused | finished
 
-// A stalled or hidden tab gets no frames, and the swarm shouldn't pay for the gap.
-const longest_frame_ms = 250.0
-
-pub var current = Month(1)
-
-// How much of the next tick has passed.
-pub var progress = 0.0
+pub table Pace | label: Str | ticks_per_second: F64 {
+  gentle       | "Gentle"   | 12.0
+  steady       | "Steady"   | 20.0
+  swift        | "Swift"    | 36.0
+}
 
 // The call lasts until every finger and key has been let go.
 pub type Hold = pointer(id: Int) | key(name: Text)
 
-var holds = Set<Hold>()
-pub live call: Call = if @holds.is_empty() { :sink } else { :rise }
+// A stalled tab gets no frames, and the swarm shouldn't pay for the gap.
+const longest_frame_ms = 250.0
 
-pub fn hold(what: Hold) { @holds.add(what) }
+pub var phase = Phase.title
+pub var pace = Pace.steady
+
+// Behind the title, this is a month that plays itself.
+pub var current = demonstration()
+
+// How much of the next tick has passed.
+pub var progress = 0.0
+
+var holds = Set<Hold>()
+
+pub live call: Call = if @phase == :title {
+  advice.obedient_call(@current)
+} else if @holds.is_empty() {
+  :sink
+} else {
+  :rise
+}
+
+// It begins part of the way through a night, so that there's a trail to see at once.
+fn demonstration() -> Month {
+  var shown = Month(1)
+  for _ in 0..330 { shown.advance(advice.obedient_call(shown)) }
+  shown
+}
+
+pub fn random_seed() -> Seed { 1 + Random.below(month.last_seed) }
+
+// An address such as ?sea=42 chooses the weather.
+pub fn first_seed() -> Seed {
+  asked = router.query("sea")?.to_int() else return random_seed()
+  Seed.of(asked) else random_seed()
+}
+
+pub fn start(seed: Seed) {
+  @current = Month(seed)
+  @progress = 0.0
+  resume()
+}
+
+pub fn resume() {
+  enter(:playing)
+  Window.focus("sea")
+}
+
+pub fn pause() {
+  if @phase == :playing { enter(:paused) }
+}
+
+// A release may go unheard once the sea is covered or gone, so no hold outlasts a phase.
+fn enter(next: Phase) {
+  @phase = next
+  @holds = Set<Hold>()
+}
+
+pub fn choose_pace(chosen: Pace) { @pace = chosen }
+
+pub fn hold(what: Hold) {
+  if @phase == :playing { @holds.add(what) }
+}
 
 pub fn release(what: Hold) { @holds.swap_remove(what) }
 
+task pause_when_away {
+  loop {
+    await Window.wait_for(["blur", "visibilitychange"])
+    pause()
+  }
+}
+
 task keep_time {
+  run while @phase is :title | :playing
+  restart on @phase
+
+  if @phase == :title and Window.matches_media("(prefers-reduced-motion: reduce)") { return }
   var last_frame = await Window.next_frame()
   loop {
     now = await Window.next_frame()
@@ -32,9 +102,12 @@ task keep_time {
 }
 
 fn pass_time(seconds: F64) {
-  @progress += seconds * ticks_per_second
+  @progress += seconds * @pace.ticks_per_second
   while @progress >= 1.0 {
     @progress -= 1.0
     @current.advance(@call)
   }
+
+  if not @current.is_over() { return }
+  if @phase == :title { @current = demonstration() } else { enter(:finished) }
 }

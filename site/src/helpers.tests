@@ -1,11 +1,17 @@
 import test_tabs { BrowserTab, TestColor, css, open_blank_tab }
 
 // An hour of the game is half a second. At four frames a second, each frame is five ticks.
-pub fn open_game() -> BrowserTab {
+pub fn open_title() -> BrowserTab {
   tab = open_blank_tab()
   tab.resize(1280, 800)
   tab.set_frame_rate(4)
   tab.visit("/?sea=1")
+  tab
+}
+
+pub fn open_game() -> BrowserTab {
+  tab = open_title()
+  tab.click("Begin the month")
   tab
 }
 

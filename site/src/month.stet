@@ -10,6 +10,10 @@ import ./water { layer_count }
 // A month ends early if the swarm falls below this.
 pub const smallest_swarm = 10_000_000
 
+// A seed decides a month's clouds and patches.
+pub const last_seed = 9999
+pub type Seed = Int where 1 <= it <= last_seed
+
 // The state of the sea at one tick, and what happened on the way to it.
 pub data Sounding {
   call: Call,
@@ -24,7 +28,7 @@ pub data Sounding {
 }
 
 pub type Month {
-  pub readonly seed: Int,
+  pub readonly seed: Seed,
   pub readonly sky: Sky,
   pub readonly patches: List<Patch>,
   pub readonly sea: Sea,
@@ -32,7 +36,7 @@ pub type Month {
   pub readonly soundings: List<Sounding>,
 }
 
-pub fn Month.new(seed: Int) -> Month {
+pub fn Month.new(seed: Seed) -> Month {
   start = Sea()
   nothing = List.filled(layer_count, 0)
   soundings: List<Sounding> = [sound(start, sea.Events { caught: nothing, eaten: nothing })]
@@ -44,6 +48,9 @@ pub fn Month.tick(self) -> Int { @soundings.size - 1 }
 pub fn Month.alive(self) -> Int { @sea.swarm.population() }
 
 pub fn Month.is_over(self) -> Bool { @tick() >= month_ticks or @alive() < smallest_swarm }
+
+// Before the month began, the swarm was resting just as it is at tick 0.
+pub fn Month.at(self, tick: Int) -> read Sounding { @soundings[max(tick, 0)] }
 
 // A layer hears what was called as many ticks before as it is layers down.
 pub fn Month.heard_at(self, tick: Int, layer: Int) -> Call {

@@ -9,6 +9,7 @@ pub view Stage() {
   <canvas
     id="sea"
     role="img"
+    tabindex="-1"
     aria-label="The sea, by depth and time. {if game.call == :rise { "The bell is ringing." } else { "The bell is silent." }}"
     on.pointerdown={if event.button == 0 { game.hold(:pointer(event.id)) }}
     on.pointermove={}

@@ -11,13 +11,16 @@ import ./brush { Pen, abyss, blood, pale }
 // A layer that loses this many shrimp in a tick is as red as it gets.
 const slaughter = 600_000.0
 
+// A fish reaches about this many ticks to each side of its middle.
+const half_length = 6.0
+
 // Fish are scattered through the whole sea, and shown only where they can see.
 pub fn paint(pen: Pen, plot: Plot, weather: Sky, now: F64) {
   for home in plot.ticks(4) {
     beat = 0.025 * now + tau * scatter(home, 11)
     tick = F64(home) + 6.0 * beat.sin()
     meters = 10.0 + 190.0 * scatter(home, 12).pow(1.4)
-    sight = light.sight_meters(weather.light_at(tick.round().to_int_clamped()))
+    sight = min(sight_at(weather, tick - half_length), sight_at(weather, tick + half_length))
     opacity = min((sight - meters - 6.0) / 14.0, 0.8)
     if opacity <= 0.0 { continue }
 
@@ -28,6 +31,10 @@ pub fn paint(pen: Pen, plot: Plot, weather: Sky, now: F64) {
     paint_one(pen, opacity, (0.3 * now + F64(home)).sin())
     pen.restore()
   }
+}
+
+fn sight_at(weather: Sky, tick: F64) -> F64 {
+  light.sight_meters(weather.light_at(tick.round().to_int_clamped()))
 }
 
 fn paint_one(pen: Pen, opacity: F64, tail_flick: F64) {

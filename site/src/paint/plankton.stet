@@ -13,11 +13,8 @@ pub fn paint(pen: Pen, plot: Plot, month: Month) {
   ticks = plot.ticks(1)
   now = month.tick()
   outlook = month.food_outlook(ticks[ticks.size - 1] - now)
-  amounts = ticks.map(tick => if tick > now {
-    outlook[tick - now - 1]
-  } else {
-    month.soundings[max(tick, 0)].food
-  })
+  amounts =
+    ticks.map(tick => if tick > now { outlook[tick - now - 1] } else { month.at(tick).food })
 
   brush.wash(
     pen,

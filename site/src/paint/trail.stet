@@ -1,6 +1,6 @@
 // Paints the glowing record of where the swarm has been.
 import browser
-import ../month { Month, Sounding }
+import ../month { Month }
 import ../plot { Plot }
 import ../swarm { billion }
 import ../threads { thread_count }
@@ -13,30 +13,30 @@ const resting_glow = Color { red: 16, green: 140, blue: 255 }
 
 // `step` is how many ticks lie between the samples.
 pub fn paint(pen: Pen, plot: Plot, month: Month, step: Int) {
-  ticks = plot.ticks(step).filter(tick => 0 <= tick <= month.tick())
+  ticks = plot.ticks(step).filter(tick => tick <= month.tick())
   pen.save()
   pen.global_composite_operation = :lighter
   brush.wash(pen, plot, ticks, (i, layer) => glow(month, ticks[i], layer))
-  paint_threads(pen, plot, month.soundings, ticks)
+  paint_threads(pen, plot, month, ticks)
   pen.restore()
 }
 
 // The swarm glows gold where it has heard the call, and blue where it hasn't.
 fn glow(month: Month, tick: Int, layer: Int) -> Color {
-  share = F64(month.soundings[tick].counts[layer]) / F64(billion)
+  share = F64(month.at(tick).counts[layer]) / F64(billion)
   color = if month.heard_at(tick, layer) == :rise { called_glow } else { resting_glow }
   color.at(min(1.3 * share.sqrt(), 0.6))
 }
 
-fn paint_threads(pen: Pen, plot: Plot, soundings: [Sounding], ticks: [Int]) {
-  depths = ticks.map(tick => threads.depths(soundings[tick].counts, thread_count))
+fn paint_threads(pen: Pen, plot: Plot, month: Month, ticks: [Int]) {
+  depths = ticks.map(tick => threads.depths(month.at(tick).counts, thread_count))
 
   // Threads crowd together on a short chart, where each has to be fainter.
   color = thread_color.at(min(plot.sea_height() / 1500.0, 0.3))
   for thread in 0..thread_count {
     pen.begin_path()
     for i, tick in ticks {
-      if not threads.is_alight(thread, soundings[tick].alive) { break }
+      if not threads.is_alight(thread, month.at(tick).alive) { break }
       pen.line_to(plot.x(F64(tick)), plot.y(depths[i][thread] + sway(thread, tick)))
     }
 

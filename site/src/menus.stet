@@ -1,0 +1,68 @@
+// The title card and the pause menu.
+import widgets/dialog
+import ./game { Pace }
+
+pub view Title() {
+  <section class="title">
+    <h1>"A Billion Come to Supper"</h1>
+    <p class="lead">
+      "Each night the shrimp rise to feed, and sink before the hunters can see them. You ring the supper bell. Bring them through 28 nights."
+    </p>
+    <Instructions/>
+    <div class="row">
+      <button class="primary" autofocus on.click={game.start(game.first_seed())}>
+        "Begin the month"
+      </button>
+      <PaceChoice/>
+    </div>
+  </section>
+}
+
+pub view PauseMenu() {
+  <dialog.Dialog aria-label="Paused" on.close={game.resume()}>
+    <div class="stack">
+      <h2>"Paused"</h2>
+      <Instructions/>
+      <PaceChoice/>
+      <div class="row">
+        <button class="primary" autofocus on.click={game.resume()}>"Carry on"</button>
+        <button on.click={start_over()}>"Start over"</button>
+      </div>
+    </div>
+  </dialog.Dialog>
+}
+
+action start_over() {
+  skip if running
+
+  detail = "This swarm and its chart will be lost."
+  if await dialog.confirm(
+    "Go back to night 1?",
+    detail: detail,
+    accept: "Go back",
+    is_destructive: true,
+  ) {
+    game.start(game.current.seed)
+  }
+}
+
+view Instructions() {
+  <ul class="instructions">
+    <li class="called"><b>"Hold"</b>" the sea, or Space, to call them up."</li>
+    <li class="resting">
+      <b>"Let go"</b>" to send them down. Word passes slowly from depth to depth, so act early."
+    </li>
+    <li class="food"><b>"Green"</b>" is food. What’s eaten is slow to regrow."</li>
+    <li class="lit"><b>"Light"</b>" brings hunters. Mind the moon, and use the clouds."</li>
+  </ul>
+}
+
+view PaceChoice() {
+  <div class="segmented" role="group" aria-label="Pace">
+    for pace in Pace.all {
+      <button aria-pressed={pace == game.pace} on.click={game.choose_pace(pace)}>
+        {pace.label}
+      </button>
+    }
+  </div>
+}

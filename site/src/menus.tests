@@ -1,0 +1,76 @@
+import test_tabs { css, wait }
+import ./helpers { is_ringing, open_game, open_title, text_of }
+
+with test_tabs
+
+test "the month behind the title plays itself, and the player's starts afresh" {
+  tab = open_title()
+  expect is_ringing(tab)
+  wait(5s)
+  expect not is_ringing(tab)
+  tab.press("space")
+  expect tab.texts(css(".gauges dd")) == ["1,000,000,000", "12:00 · New moon", "50%", "0", "0"]
+}
+
+test "time stands still in a pause, however it began" {
+  tab = open_game()
+  wait(1s)
+  match each(0..4) {
+    0 => tab.click("Pause")
+    1 => tab.press("p")
+    2 => tab.press("escape")
+    else => {
+      tab.hide()
+      tab.show()
+    }
+  }
+
+  wait(1s)
+  tab.click("Carry on")
+  expect text_of(tab, "#time") == "14:00 · New moon"
+  wait(750ms)
+  expect text_of(tab, "#time") == "15:00 · New moon"
+}
+
+test "a key that's let go during a pause isn't stuck down afterward" {
+  tab = open_game()
+  tab.key_down("up")
+  tab.click("Pause")
+  tab.key_up("up")
+  tab.click("Carry on")
+  expect not is_ringing(tab)
+}
+
+test "after a pause, Space rings the bell and doesn't press Pause again" {
+  tab = open_game()
+  tab.click("Pause")
+  expect tab.is_visible("Paused")
+  tab.press("escape")
+  tab.key_down("space")
+  expect is_ringing(tab)
+  tab.key_up("space")
+  expect not tab.is_visible("Paused")
+}
+
+test "starting over asks first" {
+  tab = open_game()
+  wait(1s)
+  tab.click("Pause")
+  tab.click("Start over")
+  tab.click("Cancel")
+  tab.click("Carry on")
+  expect text_of(tab, "#time") == "14:00 · New moon"
+  tab.click("Pause")
+  tab.click("Start over")
+  tab.click("Go back")
+  expect text_of(tab, "#time") == "12:00 · New moon"
+}
+
+test "the pace sets how fast the hours pass" {
+  (pace, time) = each(("Gentle", "14:00"), ("Steady", "16:00"), ("Swift", "19:00"))
+  tab = open_title()
+  tab.click(pace)
+  tab.click("Begin the month")
+  wait(2s)
+  expect text_of(tab, "#time").starts_with(time)
+}
