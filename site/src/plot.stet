@@ -1,4 +1,5 @@
 // A depth chart's place on a canvas. Time runs to the right, and depth runs down from the surface.
+import random
 import ./water { layer_meters, sea_meters }
 
 pub data Plot {
@@ -31,8 +32,14 @@ pub fn Plot.ticks(self, step: Int) -> List<Int> {
 
 // A number from 0 up to 1 that looks random, and is always the same for the same pair. Scenery is
 // placed with it, so that none has to be stored.
-pub fn scatter(a: Int, b: Int) -> F64 {
-  ((F64(a) * 12.9898 + F64(b) * 78.233).sin() * 43758.5453).floor_mod(1.0)
+pub fn scatter(a: Int, b: Int) -> F64 { scattered[(a + 613 * b) & (scattered_count - 1)] }
+
+const scattered_count = 8192
+const scattered = random_fractions()
+
+fn random_fractions() -> List<F64> {
+  var rng = random.new(0)
+  List.filled_by(scattered_count, _ => F64(rng.below(1000)) / 1000.0)
 }
 
 test "a plot maps ticks and meters to pixels" {

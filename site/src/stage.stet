@@ -21,10 +21,13 @@ pub view Stage() {
 }
 
 fn animate(canvas: HTMLCanvasElement) {
+  var painted_size = (0.0, 0.0)
   loop {
     _ = await Window.next_frame()
-    pen = brush.fitted_pen(canvas) else continue
     (width, height) = (F64(canvas.client_width), F64(canvas.client_height))
+    if game.phase == :paused and painted_size == (width, height) { continue }
+    pen = brush.fitted_pen(canvas) else continue
+    painted_size = (width, height)
     scene.paint(pen, width, height, game.current, game.call, game.progress)
   }
 }

@@ -1,5 +1,6 @@
 // Paints the water, and the light that hunters see by.
 import browser
+import math { tau }
 import ../light
 import ../plot { Plot }
 import ../sky { Sky }
@@ -41,10 +42,12 @@ pub fn paint(pen: Pen, plot: Plot, weather: Sky, step: Int, strength: F64 = 1.0)
 }
 
 // Waves break the light into slanting shafts.
-fn shaft(tick: Int, layer: Int) -> F64 {
-  across = F64(tick) + 0.35 * F64(layer)
-  1.0 + 0.08 * (0.83 * across).sin() * (0.19 * across).sin()
-}
+const shafts = List.filled_by(
+  256,
+  i => 1.0 + 0.08 * (tau * F64(11 * i) / 256.0).sin() * (tau * F64(3 * i) / 256.0).sin(),
+)
+
+fn shaft(tick: Int, layer: Int) -> F64 { shafts[(3 * tick + layer) & 255] }
 
 fn paint_dark_water(pen: Pen, plot: Plot) {
   dark = pen.create_linear_gradient(0, plot.surface, 0, plot.bottom)

@@ -17,7 +17,9 @@ pub fn paint(pen: Pen, plot: Plot, month: Month, step: Int) {
   pen.save()
   pen.global_composite_operation = :lighter
   brush.wash(pen, plot, ticks, (i, layer) => glow(month, ticks[i], layer))
-  paint_threads(pen, plot, month, ticks)
+
+  // Threads are the slowest thing to paint, and look as smooth with fewer points.
+  paint_threads(pen, plot, month, plot.ticks(max(step, 3)).filter(tick => tick <= month.tick()))
   pen.restore()
 }
 
