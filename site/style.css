@@ -48,6 +48,12 @@ dt { color: var(--muted-foreground); font-size: 0.75rem; font-weight: 400; lette
 
 .tools { display: flex }
 
+#strip { width: 100%; height: 68px }
+
+@media (max-height: 32rem) {
+  #strip { display: none }
+}
+
 @media (max-width: 40rem) {
   .game > header { gap: 0; padding: 0.5rem 0.25rem 0 0.75rem }
   .tools { flex-direction: column }

@@ -3,7 +3,7 @@ import widgets/dialog
 import ./game
 import ./gauges { Counsel, Gauges }
 import ./menus { PauseMenu, Title }
-import ./stage { Stage }
+import ./stage { MonthStrip, Stage }
 
 view Page() {
   <main class="dark" on.keydown={press(event)} on.keyup={game.release(:key(event.key))}>
@@ -30,7 +30,10 @@ view Game() {
       <Stage/>
       if not @has_begun { <Title/> }
     </div>
-    if @has_begun { <Counsel/> }
+    if @has_begun {
+      <Counsel/>
+      <MonthStrip/>
+    }
     if game.phase == :paused { <PauseMenu/> }
   </div>
 }

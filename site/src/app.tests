@@ -58,3 +58,15 @@ test "the trail turns red where the dawn caught the swarm, and is gold before th
   expect by_night.r > 150 and by_night.g > by_night.b
   expect by_day.r > 220 and by_day.g < by_day.b
 }
+
+test "the strip fills in as the night goes by, and is wiped by starting over" {
+  tab = open_game()
+  strip = css("#strip")
+  wait(4s)
+  expect tab.color_at(strip, 8.0, 64.0).b > 120 and tab.color_at(strip, 30.0, 64.0).b < 40
+  tab.click("Pause")
+  tab.click("Start over")
+  tab.click("Go back")
+  wait(250ms)
+  expect tab.color_at(strip, 8.0, 64.0).b < 40
+}

@@ -1,7 +1,9 @@
-// The canvas that the game is played on.
+// The canvas that the game is played on, and the strip of the month below it.
 import browser
+import ./calendar { night_count, night_of, ticks_per_hour }
 import ./game
 import ./paint/brush
+import ./paint/overview
 import ./paint/scene
 
 pub view Stage() {
@@ -29,5 +31,32 @@ fn animate(canvas: HTMLCanvasElement) {
     pen = brush.fitted_pen(canvas) else continue
     painted_size = (width, height)
     scene.paint(pen, width, height, game.current, game.call, game.progress)
+  }
+}
+
+pub view MonthStrip() {
+  <canvas
+    id="strip"
+    role="img"
+    aria-label="The month's moons, and the swarm's journeys so far"
+    on.mount={await animate_strip(element)}
+  ></canvas>
+}
+
+// The whole month is too slow to paint in every frame, so this paints only the nights that change.
+fn animate_strip(canvas: HTMLCanvasElement) {
+  var painted_tick = 0, painted_size = (0, 0)
+  loop {
+    _ = await Window.next_frame()
+    pen = brush.fitted_pen(canvas) else continue
+    tick = game.current.tick()
+    size = (canvas.width, canvas.height)
+    is_stale = size != painted_size or tick < painted_tick
+    if not is_stale and tick < painted_tick + ticks_per_hour { continue }
+
+    (first, last) = if is_stale { (1, night_count) } else { (night_of(painted_tick), night_of(tick)) }
+    (width, height) = (F64(canvas.client_width), F64(canvas.client_height))
+    for night in first..=last { overview.paint_strip_night(pen, width, height, game.current, night) }
+    (painted_tick, painted_size) = (tick, size)
   }
 }
