@@ -14,7 +14,7 @@
 }
 
 /* The look's surfaces are gray, and these make them the colors of deep water. */
-:root, .dark {
+.dark {
   --background: var(--abyss);
   --card: #0a1428;
   --popover: #0a1428;

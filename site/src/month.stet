@@ -47,7 +47,9 @@ pub fn Month.tick(self) -> Int { @soundings.size - 1 }
 
 pub fn Month.alive(self) -> Int { @sea.swarm.population() }
 
-pub fn Month.is_over(self) -> Bool { @tick() >= month_ticks or @alive() < smallest_swarm }
+pub fn Month.has_scattered(self) -> Bool { @alive() < smallest_swarm }
+
+pub fn Month.is_over(self) -> Bool { @tick() >= month_ticks or @has_scattered() }
 
 // Before the month began, the swarm was resting just as it is at tick 0.
 pub fn Month.at(self, tick: Int) -> read Sounding { @soundings[max(tick, 0)] }
