@@ -1,7 +1,10 @@
 // The game that's being played, and its clock.
 import router
+import storage
 import ./advice
+import ./calendar { ticks_per_day }
 import ./month { Month, Seed }
+import ./recording { Recording }
 import ./signal { Call }
 
 pub type Phase = title | playing | paused | finished
@@ -29,6 +32,9 @@ pub var progress = 0.0
 
 var holds = Set<Hold>()
 
+live saved_month = storage.slot("month", Recording { seed: 1, spells: [], is_over: false })
+pub live saved = @saved_month.found
+
 pub live call: Call = if @phase == :title {
   advice.obedient_call(@current)
 } else if @holds.is_empty() {
@@ -53,9 +59,14 @@ pub fn first_seed() -> Seed {
 }
 
 pub fn start(seed: Seed) {
-  @current = Month(seed)
+  take_up(Month(seed))
+  save()
+}
+
+pub fn take_up(take chosen: Month) {
+  @current = chosen
   @progress = 0.0
-  resume()
+  if @current.is_over() { finish() } else { resume() }
 }
 
 pub fn resume() {
@@ -64,8 +75,17 @@ pub fn resume() {
 }
 
 pub fn pause() {
-  if @phase == :playing { enter(:paused) }
+  if @phase != :playing { return }
+  enter(:paused)
+  save()
 }
+
+fn finish() {
+  enter(:finished)
+  save()
+}
+
+fn save() { @saved_month.set(recording.record(@current)) }
 
 // A release may go unheard once the sea is covered or gone, so no hold outlasts a phase.
 fn enter(next: Phase) {
@@ -106,8 +126,9 @@ fn pass_time(seconds: F64) {
   while @progress >= 1.0 {
     @progress -= 1.0
     @current.advance(@call)
+    if @phase == :playing and @current.tick() % ticks_per_day == 0 { save() }
   }
 
   if not @current.is_over() { return }
-  if @phase == :title { @current = demonstration() } else { enter(:finished) }
+  if @phase == :title { @current = demonstration() } else { finish() }
 }

@@ -10,9 +10,16 @@ pub view Title() {
     </p>
     <Instructions/>
     <div class="row">
-      <button class="primary" autofocus on.click={game.start(game.first_seed())}>
-        "Begin the month"
-      </button>
+      if game.saved is some(saved) {
+        <button class="primary" autofocus on.click={game.take_up(saved.replay())}>
+          if saved.is_over { "See your last chart" } else { "Carry on from night {saved.night()}" }
+        </button>
+        <button on.click={game.start(game.first_seed())}>"Begin a new month"</button>
+      } else {
+        <button class="primary" autofocus on.click={game.start(game.first_seed())}>
+          "Begin the month"
+        </button>
+      }
       <PaceChoice/>
     </div>
   </section>
