@@ -1,5 +1,6 @@
 import icons { Icon }
 import widgets/dialog
+import ./ending { Ending }
 import ./game
 import ./gauges { Counsel, Gauges }
 import ./menus { PauseMenu, Title }
@@ -7,7 +8,7 @@ import ./stage { MonthStrip, Stage }
 
 view Page() {
   <main class="dark" on.keydown={press(event)} on.keyup={game.release(:key(event.key))}>
-    <Game/>
+    if game.phase == :finished { <Ending/> } else { <Game/> }
     <dialog.ConfirmDialog/>
   </main>
 }
@@ -39,6 +40,8 @@ view Game() {
 }
 
 fn press(event: KeyEvent) {
+  // A Space that's still held when the month ends would scroll the chart away.
+  if event.repeat and event.key == " " { event.prevent_default() }
   if game.phase != :playing or event.ctrl or event.meta or event.alt { return }
   match event.key {
     " " | "ArrowUp" => game.hold(:key(event.key))

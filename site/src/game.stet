@@ -35,6 +35,9 @@ var holds = Set<Hold>()
 live saved_month = storage.slot("month", Recording { seed: 1, spells: [], is_over: false })
 pub live saved = @saved_month.found
 
+live saved_best = storage.slot("best", 0)
+pub live best = @saved_best.value
+
 pub live call: Call = if @phase == :title {
   advice.obedient_call(@current)
 } else if @holds.is_empty() {
@@ -83,6 +86,7 @@ pub fn pause() {
 fn finish() {
   enter(:finished)
   save()
+  if not @current.has_scattered() and @current.alive() > @best { @saved_best.set(@current.alive()) }
 }
 
 fn save() { @saved_month.set(recording.record(@current)) }

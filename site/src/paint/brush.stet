@@ -13,6 +13,7 @@ pub const pale = Color { red: 214, green: 232, blue: 248 }
 pub const called = Color { red: 255, green: 184, blue: 92 }
 pub const resting = Color { red: 84, green: 204, blue: 255 }
 pub const plankton = Color { red: 132, green: 240, blue: 120 }
+pub const famine = Color { red: 185, green: 160, blue: 255 }
 pub const blood = Color { red: 255, green: 72, blue: 104 }
 
 pub fn Color.at(self, opacity: F64) -> Color { Color { ..self, opacity: opacity.clamp(0.0, 1.0) } }

@@ -9,7 +9,7 @@ import ../water { layer_count, layer_meters }
 import ./brush { Pen, abyss, blood, pale }
 
 // A layer that loses this many shrimp in a tick is as red as it gets.
-const slaughter = 600_000.0
+const slaughter = 250_000.0
 
 // A fish reaches about this many ticks to each side of its middle.
 const half_length = 6.0

@@ -7,11 +7,12 @@ import ./brush { Pen, abyss, pale }
 import ./depths
 import ./fish
 import ./heavens
+import ./plankton
 import ./trail
 
 const strip_sky_height = 20.0
 
-pub fn paint(pen: Pen, plot: Plot, month: Month) {
+pub fn paint(pen: Pen, plot: Plot, month: Month, has_halo: Bool = false) {
   step = (1.0 / plot.tick_width()).ceil().to_int_clamped(2, 10)
   pen.save()
   pen.begin_path()
@@ -19,6 +20,8 @@ pub fn paint(pen: Pen, plot: Plot, month: Month) {
   brush.fill(pen, abyss)
   pen.clip()
   depths.paint(pen, plot, month.sky, step, strength: 0.45)
+  plankton.paint_past(pen, plot, month, step)
+  if has_halo { trail.paint_halo(pen, plot, month, step) }
   trail.paint(pen, plot, month, step)
   fish.paint_catch(pen, plot, month, step)
   paint_moons(pen, plot)

@@ -16,12 +16,7 @@ pub fn paint(pen: Pen, plot: Plot, month: Month) {
   amounts =
     ticks.map(tick => if tick > now { outlook[tick - now - 1] } else { month.at(tick).food })
 
-  brush.wash(
-    pen,
-    plot,
-    ticks,
-    (i, layer) => brush.plankton.at(0.32 * F64(amounts[i][layer]) / plenty),
-  )
+  brush.wash(pen, plot, ticks, (i, layer) => haze(amounts[i][layer]))
   pen.begin_path()
   for i, tick in ticks {
     for layer in 0..layer_count {
@@ -31,6 +26,14 @@ pub fn paint(pen: Pen, plot: Plot, month: Month) {
 
   brush.fill(pen, brush.plankton.at(0.8))
 }
+
+// On a small chart, the food that there has been is only a haze.
+pub fn paint_past(pen: Pen, plot: Plot, month: Month, step: Int) {
+  ticks = plot.ticks(step).filter(tick => tick <= month.tick())
+  brush.wash(pen, plot, ticks, (i, layer) => haze(month.at(ticks[i]).food[layer]))
+}
+
+fn haze(amount: Int) -> brush.Color { brush.plankton.at(0.32 * F64(amount) / plenty) }
 
 // The richer a spot is, the likelier it is to have a mote, so motes vanish as food is eaten.
 fn add_mote(pen: Pen, plot: Plot, tick: Int, layer: Int, richness: F64) {

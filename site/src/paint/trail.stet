@@ -23,6 +23,16 @@ pub fn paint(pen: Pen, plot: Plot, month: Month, step: Int) {
   pen.restore()
 }
 
+// A blurred copy gives a thin trail a halo. It's too slow to paint in every frame.
+pub fn paint_halo(pen: Pen, plot: Plot, month: Month, step: Int) {
+  ticks = plot.ticks(step).filter(tick => tick <= month.tick())
+  pen.save()
+  pen.global_composite_operation = :lighter
+  pen.filter = "blur({plot.sea_height() / 9.0}px)"
+  brush.wash(pen, plot, ticks, (i, layer) => glow(month, ticks[i], layer))
+  pen.restore()
+}
+
 // The swarm glows gold where it has heard the call, and blue where it hasn't.
 fn glow(month: Month, tick: Int, layer: Int) -> Color {
   share = F64(month.at(tick).counts[layer]) / F64(billion)

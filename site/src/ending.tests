@@ -1,0 +1,90 @@
+import json
+import test_tabs { BrowserTab, TestColor, css, wait }
+import ./helpers { figure, is_ringing, open_title, text_of }
+import ./month { Month }
+import ./recording
+
+with test_tabs
+
+// Calls from four in the afternoon, for some hours, every day.
+pub fn played_by_the_clock(hours: Int, ticks: Int = 6720) -> Month {
+  var played = Month(1)
+  for tick in 0..ticks {
+    played.advance(if 0 <= tick % 240 - 40 < 10 * hours { :rise } else { :sink })
+  }
+
+  played
+}
+
+pub fn open_ending(played: Month) -> BrowserTab {
+  tab = open_title(saved: json.encode(recording.record(played)))
+  tab.click("See your last chart")
+  wait(1s)
+  tab
+}
+
+// A week is 1,136 pixels wide and 226 high. `down` counts pixels from its surface.
+fn chart_color(tab: BrowserTab, tick: Int, down: F64) -> TestColor {
+  x = 48.0 + 1136.0 * F64(tick % 1680) / 1680.0
+  tab.color_at(css("#chart"), x, 98.0 + 226.0 * F64(tick / 1680) + down)
+}
+
+test "the last noon ends the month, and a player who's still tapping doesn't skip the chart" {
+  tab = open_title(saved: json.encode(recording.record(played_by_the_clock(10, ticks: 6712))))
+  tab.click("Carry on from night 28")
+  tab.key_down("space")
+  wait(500ms)
+  tab.key_up("space")
+  tab.press("space")
+  expect tab.is_disabled("Try a new sea")
+
+  whole = played_by_the_clock(10)
+  expect text_of(tab, "h1") == "{whole.alive().with_commas()} came home"
+  expect tab.texts(css(".summary dd"))
+    == [whole.sea.hunted, whole.sea.starved, whole.alive()].map(n => n.with_commas())
+
+  wait(1s)
+  tab.click("Play this sea again")
+  expect text_of(tab, "#alive") == "1,000,000,000" and not is_ringing(tab)
+  expect tab.stored(:local, "month") == `{"seed":1,"spells":[0],"is_over":false}`
+}
+
+test "the chart shows the journeys, the losses by moonlight and the survivors" {
+  tab = open_ending(played_by_the_clock(10))
+
+  // On the second night the swarm is gold at 15 meters, and the next noon it's blue at 285.
+  expect chart_color(tab, 360, 7.0).r > 150 and chart_color(tab, 360, 125.0).b < 40
+  expect chart_color(tab, 480, 7.0).r < 60 and chart_color(tab, 480, 125.0).b > 150
+
+  moonlit = chart_color(tab, 15 * 240 + 120, 7.0)
+  expect moonlit.r > 150 and moonlit.g < moonlit.b
+
+  // The ribbon ends as a third alive, a seventh starved and half hunted, from the bottom up.
+  (alive, starved, hunted) =
+    (chart_color(tab, 6700, 155.0), chart_color(tab, 6700, 149.0), chart_color(tab, 6700, 142.0))
+  expect alive == chart_color(tab, 100, 138.0) and (alive.r, alive.b) == (40, 88)
+  expect (starved.r, starved.b) == (61, 95) and (hunted.r, hunted.b) == (83, 46)
+}
+
+test "a swarm that dwindles away ends the month early, and sets no record" {
+  tab = open_ending(played_by_the_clock(0))
+  expect text_of(tab, "h1") == "The swarm scattered on night 18"
+  expect text_of(tab, ".verdict").contains("Hunger took the most")
+  expect tab.count(css("#best")) == 0
+}
+
+test "a worse month leaves the record standing" {
+  tab = open_title(saved: json.encode(recording.record(played_by_the_clock(10))))
+  tab.store(:local, "best", "900000000")
+  tab.click("See your last chart")
+  expect figure(tab, "#best") == 900_000_000
+}
+
+test "the chart can be saved as a picture" {
+  tab = open_ending(played_by_the_clock(10))
+  tab.click("Save the chart")
+
+  // The browser encodes the picture in real time, which the test's clock doesn't measure.
+  while tab.downloads().is_empty() { wait(10ms) }
+  expect tab.downloads().map(file => file.name) == ["supper-sea-1.png"]
+}
