@@ -1,6 +1,7 @@
 // What the player most needs to be told just now.
 import ./calendar { ticks_per_hour }
 import ./hunger
+import ./light
 import ./month { Month }
 import ./signal { Call }
 import ./sky
@@ -9,13 +10,14 @@ pub table Advice | words: Str                                         | is_urgen
   hunted         | "Hunters are in the swarm! Only the dark is safe." | true
   let_go         | "Light ahead. Let go now, so they have time to dive." | true
   starving       | "They’re starving. Steer them into the green."     | true
-  feeding        | "Supper! Short holds keep them hovering at one depth." | false
+  feeding        | "Supper! To hover, ring in pulses with only short gaps." | false
   passing        | "Your call is on its way down…"                    | false
   rising         | "They’ve heard you. Up they come."                 | false
   grazed         | "They’ve eaten this water bare. It takes two days to regrow." | false
   hushing        | "The silence takes time to reach them too."        | false
   sinking        | "Down they go, into the dark."                     | false
   call_now       | "Dark water ahead. Hold now: the call takes hours to reach them." | false
+  moonlit        | "A moonlit night. Call them to just under the light, or risk a dash." | false
   keep_still     | "Safe in the deep. Wait for the light to fade."    | false
 }
 
@@ -40,10 +42,11 @@ pub fn advise(month: Month, call: Call) -> Advice {
 
   if call == :rise { return :passing }
   if middle < home_layer { return :sinking }
+  if is_moon_in_the_way(month) { return :moonlit }
   if is_time_to_call(month) { :call_now } else { :keep_still }
 }
 
-// The call of a player who does just what the advice says.
+// The call of a timid player, who rings only when told to and lets go at the first warning.
 pub fn obedient_call(month: Month) -> Call {
   should_call = match month.sea.signal.heard_at(0) {
     :rise => is_safe_to_call(month, 1)
@@ -56,6 +59,13 @@ pub fn obedient_call(month: Month) -> Call {
 fn is_time_to_call(month: Month) -> Bool {
   is_night_coming = sky.sun_height(month.tick() + climb_hours * ticks_per_hour) < 0.0
   month.sea.swarm.middle() >= home_layer and is_night_coming and is_safe_to_call(month, climb_hours)
+}
+
+fn is_moon_in_the_way(month: Month) -> Bool {
+  arrival = month.tick() + climb_hours * ticks_per_hour
+  sky.sun_height(arrival) < 0.0
+    and sky.moonlight(arrival) > sky.sunlight(arrival)
+    and light.is_bright(month.sky.light_at(arrival), 0)
 }
 
 // Whether hunters would take next to nothing if the call went on for some hours and then stopped.
@@ -90,4 +100,15 @@ test "it warns of hunters and of hunger" {
   }
 
   expect advise(exposed, :rise) == :hunted and advise(unfed, :sink) == :starving
+}
+
+test "under a bright moon it doesn't tell the player to wait for the dark" {
+  var month = Month(1)
+  for tick in 0..calendar.noon_before(16) + 70 {
+    month.advance(
+      if tick < calendar.noon_before(16) and 40 <= tick % 240 < 140 { :rise } else { :sink }
+    )
+  }
+
+  expect advise(month, :sink) == :moonlit
 }

@@ -39,7 +39,7 @@ pub fn verdict(month: Month) -> Text {
   } else if month.sea.hunted >= month.sea.starved {
     "Hunters took the most. Let go sooner, and hover below the moonlight."
   } else {
-    "Hunger took the most. Use short holds to linger in the deep patches."
+    "Hunger took the most. Ring in pulses to linger in the deep patches."
   }
 
   "{praise(month.alive() / 1_000_000)} {lesson}"

@@ -97,7 +97,7 @@ pub table moon_name(night: calendar.Night) -> Str {
   2..=7   => "Waxing crescent"
   8       => "First quarter"
   9..=14  => "Waxing gibbous"
-  15      => "Full moon"
+  15      => "Lunar eclipse"
   16..=21 => "Waning gibbous"
   22      => "Last quarter"
   else    => "Waning crescent"
