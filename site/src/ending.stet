@@ -3,6 +3,7 @@ import browser
 import icons { Icon }
 import ./game
 import ./logbook
+import ./night_table { NightTable }
 import ./paint/poster { Layout }
 
 // The chart has this many pixels for each of its layout's, so that a saved copy is sharp.
@@ -37,6 +38,10 @@ pub view Ending() {
       ></canvas>
       <Legend/>
     </figure>
+    <details>
+      <summary>"Night by night"</summary>
+      <NightTable entries={logbook.entries(game.current)}/>
+    </details>
   </article>
 }
 

@@ -88,3 +88,19 @@ test "the chart can be saved as a picture" {
   while tab.downloads().is_empty() { wait(10ms) }
   expect tab.downloads().map(file => file.name) == ["supper-sea-1.png"]
 }
+
+test "the table has every night's figures, and can be sorted to find the worst" {
+  played = played_by_the_clock(10)
+  tab = open_ending(played)
+  tab.click(css("summary"))
+  expect tab.texts(css("tbody tr > :first-child")) == List.filled_by(28, i => "{i + 1}")
+
+  (before, after) = (played.at(11 * 240), played.at(12 * 240))
+  figures = [after.hunted - before.hunted, after.starved - before.starved, after.alive]
+  row = tab.texts(css("tbody tr:nth-child(12) > *"))
+  expect row[1] == "Waxing gibbous" and row[5] == "{after.belly / 1080}%"
+  expect row[2..5] == figures.map(count => count.with_commas())
+
+  tab.click(test_tabs.role(:button, "Hunted"))
+  expect tab.texts(css("tbody tr > :first-child")).last() == "14"
+}
