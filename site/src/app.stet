@@ -1,5 +1,6 @@
 import icons { Icon }
 import widgets/dialog
+import ./bell { SoundButton }
 import ./ending { Ending }
 import ./game
 import ./gauges { Counsel, Gauges }
@@ -21,6 +22,7 @@ view Game() {
       <header>
         <Gauges/>
         <div class="tools">
+          <SoundButton/>
           <button class="ghost icon" aria-label="Pause" on.click={game.pause()}>
             <Icon name={icons.pause}/>
           </button>

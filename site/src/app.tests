@@ -70,3 +70,14 @@ test "the strip fills in as the night goes by, and is wiped by starting over" {
   wait(250ms)
   expect tab.color_at(strip, 8.0, 64.0).b < 40
 }
+
+test "sound is off at first, and Space rings the bell without turning it off again" {
+  tab = open_game()
+  expect tab.attribute("Sound", "aria-pressed") == "false"
+  tab.click("Sound")
+  tab.key_down("space")
+  wait(1s)
+  expect is_ringing(tab)
+  tab.key_up("space")
+  expect tab.attribute("Sound", "aria-pressed") == "true"
+}
