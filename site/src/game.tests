@@ -27,3 +27,13 @@ test "a save that makes no sense is ignored" {
   tab.click("Begin the month")
   expect text_of(tab, "#alive") == "1,000,000,000"
 }
+
+test "the address chooses the sea, unless it names none that exists" {
+  tab = open_title()
+  tab.visit("/?sea=42")
+  tab.click("Begin the month")
+  expect tab.stored(:local, "month") == `{"seed":42,"spells":[0],"is_over":false}`
+  tab.visit("/?sea=-3")
+  tab.click("Begin a new month")
+  expect text_of(tab, "#night") == "Night 1 of 28"
+}

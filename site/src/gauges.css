@@ -38,12 +38,12 @@ dd { margin: 0; line-height: 2.1rem; white-space: nowrap }
   text-align: center;
 }
 
-@media (max-width: 40rem) {
-  .gauges { gap: 0.25rem 0.75rem; font-size: 0.8rem }
+@media (max-width: 62rem) {
+  .gauges { gap: 0.25rem 0.5rem; font-size: 0.8rem }
   dd { line-height: 1.5rem }
-  .alive, .bellies { width: 8.5rem }
-  .alive dd { font-size: 1.4rem }
+  .alive, .bellies { width: 8rem }
+  .alive dd { font-size: 1.3rem }
   .night { width: 9.75rem }
-  .loss { width: 5.25rem }
+  .loss { width: 4.75rem }
   #advice { font-size: 1.05rem }
 }

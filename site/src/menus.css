@@ -14,6 +14,8 @@
 
 h1 { font-size: clamp(1.7rem, min(5vw, 8vh), 3.4rem); line-height: 1.02 }
 
+h2 { font: 1.9rem/1.1 var(--font-heading) }
+
 .lead { margin: 0; font: 1.15rem/1.4 var(--font-heading) }
 
 .instructions { display: grid; gap: 0.55rem; margin: 0; padding: 0; list-style: none }

@@ -55,7 +55,9 @@ action start_over() {
 
 view Instructions() {
   <ul class="instructions">
-    <li class="called"><b>"Hold"</b>" the sea, or Space, to call them up."</li>
+    <li class="called">
+      <b>"Hold"</b>" the sea, or Space, to call them up. The dots show where they’re heading."
+    </li>
     <li class="resting">
       <b>"Let go"</b>" to send them down. Word passes slowly from depth to depth, so act early."
     </li>

@@ -88,7 +88,7 @@ test "pulses with short gaps hold the swarm at one depth, as the advice says" {
   var month = Month(1)
   for tick in 0..160 {
     month.advance(if tick < 45 or tick % 10 < 7 { :rise } else { :sink })
-    
+
     // The swarm bobs with each pulse, so this looks at the same moment in each.
     if tick >= 60 and tick % 10 == 0 { expect 13 <= month.sea.swarm.middle() <= 15 }
   }

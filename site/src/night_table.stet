@@ -13,7 +13,14 @@ pub view NightTable(entries: List<Entry>) {
     data_table.column("alive", "Survivors", numeric: true),
     data_table.column("bellies", "Bellies", numeric: true),
   ]
-  live table = data_table.table(entries, entry => "{entry.night}", @columns, @query, default_sort: "night", on.query: @query = value)
+  live table = data_table.table(
+    entries,
+    entry => "{entry.night}",
+    @columns,
+    @query,
+    default_sort: "night",
+    on.query: @query = value,
+  )
 
   <data_table.Table table={@table} label="Night by night">
     view cell(entry, field) { {cell_text(entry, field)} }

@@ -31,7 +31,9 @@ pub fn Recording.replay(self) -> Month {
 
 pub fn Recording.night(self) -> Night { calendar.night_of(@spells.sum(ticks => Int(ticks))) }
 
-fn call_in(spell: Int) -> Call { if spell % 2 == 0 { :sink } else { :rise } }
+fn call_in(spell: Int) -> Call {
+  if spell % 2 == 0 { :sink } else { :rise }
+}
 
 test "a replay is the month that was recorded" (seed: Seed, calls: List<Call>) {
   var played = Month(seed)

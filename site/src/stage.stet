@@ -54,9 +54,17 @@ fn animate_strip(canvas: HTMLCanvasElement) {
     is_stale = size != painted_size or tick < painted_tick
     if not is_stale and tick < painted_tick + ticks_per_hour { continue }
 
-    (first, last) = if is_stale { (1, night_count) } else { (night_of(painted_tick), night_of(tick)) }
+    (first, last) = if is_stale {
+      (1, night_count)
+    } else {
+      (night_of(painted_tick), night_of(tick))
+    }
+
     (width, height) = (F64(canvas.client_width), F64(canvas.client_height))
-    for night in first..=last { overview.paint_strip_night(pen, width, height, game.current, night) }
+    for night in first..=last {
+      overview.paint_strip_night(pen, width, height, game.current, night)
+    }
+
     (painted_tick, painted_size) = (tick, size)
   }
 }

@@ -32,7 +32,13 @@ fn paint_moons(pen: Pen, plot: Plot) {
   radius = min(0.28 * (plot.surface - plot.top), 70.0 * plot.tick_width())
   for noon in plot.ticks(calendar.ticks_per_day) {
     midnight = noon + midnight_of(1)
-    heavens.paint_moon(pen, plot.x(F64(midnight)), (plot.top + plot.surface) / 2.0, radius, midnight)
+    heavens.paint_moon(
+      pen,
+      plot.x(F64(midnight)),
+      (plot.top + plot.surface) / 2.0,
+      radius,
+      midnight,
+    )
   }
 }
 

@@ -1,6 +1,6 @@
 // Paints the finished chart: the month in rows, each over a ribbon that shows who was still alive.
 import browser
-import ../calendar { midnight_of, night_count, noon_before, ticks_per_day }
+import ../calendar { midnight_of, night_count, ticks_per_day }
 import ../logbook { Entry }
 import ../month { Month }
 import ../plot { Plot }
@@ -19,18 +19,25 @@ const row_height = 226.0
 const living = Color { red: 120, green: 240, blue: 235 }
 
 pub table Layout | width: F64 | nights_per_row: Int {
-  wide | 1200.0 | 7
-  narrow | 440.0 | 4
+  wide           | 1200.0     | 7
+  narrow         | 440.0      | 4
 }
 
-fn Layout.row_count(self) -> Int { night_count / self.nights_per_row }
+fn Layout.row_count(self) -> Int { night_count / @nights_per_row }
 
 pub fn Layout.height(self) -> F64 { heading_height + F64(@row_count()) * row_height }
 
 pub fn paint(pen: Pen, layout: Layout, month: Month) {
   pen.fill_style = abyss.css()
   pen.fill_rect(0, 0, layout.width, layout.height())
-  brush.label(pen, "A Billion Come to Supper · Sea {month.seed}", left_margin, 24.0, pale, size: 15.0)
+  brush.label(
+    pen,
+    "A Billion Come to Supper · Sea {month.seed}",
+    left_margin,
+    24.0,
+    pale,
+    size: 15.0,
+  )
   brush.label(pen, logbook.headline(month), left_margin, 45.0, brush.called, size: 13.0)
 
   entries = logbook.entries(month)
@@ -61,7 +68,15 @@ fn row_plot(layout: Layout, row: Int) -> Plot {
 
 fn paint_scale(pen: Pen, plot: Plot) {
   for meters in [0, 100, 200] {
-    brush.label(pen, "{meters} m", plot.left - 6.0, plot.y(F64(meters)), pale.at(0.6), size: 10.0, align: :right)
+    brush.label(
+      pen,
+      "{meters} m",
+      plot.left - 6.0,
+      plot.y(F64(meters)),
+      pale.at(0.6),
+      size: 10.0,
+      align: :right,
+    )
   }
 }
 
@@ -89,9 +104,24 @@ fn fill_ribbon(pen: Pen, plot: Plot, ticks: [Int], color: Color, count_at: fn(In
 
 fn label_night(pen: Pen, plot: Plot, night: Int, entry: Entry?) {
   moon_x = plot.x(F64(midnight_of(night)))
-  brush.label(pen, "{night}", moon_x - 16.0, plot.top + sky_height / 2.0, pale.at(0.7), align: :right)
+  brush.label(
+    pen,
+    "{night}",
+    moon_x - 16.0,
+    plot.top + sky_height / 2.0,
+    pale.at(0.7),
+    align: :right,
+  )
   if entry is some(played) {
-    (x, y) = (plot.x(F64(noon_before(night + 1))), plot.bottom + ribbon_height + 15.0)
-    brush.label(pen, logbook.in_millions(played.alive), x, y, pale.at(0.85), size: 11.0, align: :right)
+    y = plot.bottom + ribbon_height + 15.0
+    brush.label(
+      pen,
+      logbook.in_millions(played.alive),
+      moon_x,
+      y,
+      living,
+      size: 11.0,
+      align: :center,
+    )
   }
 }
