@@ -97,3 +97,21 @@ test "clicking about at random breaks nothing" {
   tab.set_frame_rate(1)
   tab.run_random_steps(30)
 }
+
+test "the shrimp are drawn at the swarm's depth" {
+  tab = open_game()
+  wait(250ms)
+  hours = List.filled_by(12, i => 0.2 + 0.05 * F64(i))
+  expect hours.any(ahead => sea_color(tab, ahead, 285.0).b > 200)
+  expect hours.all(ahead => sea_color(tab, ahead, 225.0).b < 60)
+}
+
+test "the dots ahead follow the call before the swarm has heard it" {
+  tab = open_game()
+  tab.key_down("space")
+  wait(1s)
+
+  // The call arrives in 0.8 hours, and 3.2 hours at 50 meters each then lead from 285 up to 125.
+  depths = List.filled_by(25, i => 112.0 + F64(i))
+  expect depths.any(meters => sea_color(tab, 4.0, meters).r > 120)
+}

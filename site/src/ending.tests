@@ -104,3 +104,10 @@ test "the table has every night's figures, and can be sorted to find the worst" 
   tab.click(test_tabs.role(:button, "Hunted"))
   expect tab.texts(css("tbody tr > :first-child")).last() == "14"
 }
+
+test "a waxing moon is lit on the right, and a waning moon on the left" {
+  tab = open_ending(played_by_the_clock(10))
+  (first_quarter, last_quarter) = (7 * 240 + 120, 21 * 240 + 120)
+  sides = [first_quarter - 7, first_quarter + 7, last_quarter - 7, last_quarter + 7]
+  expect sides.map(tick => chart_color(tab, tick, -17.0).r > 200) == [false, true, true, false]
+}
