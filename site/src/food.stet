@@ -21,11 +21,25 @@ pub table pasture(layer: Layer) -> Int {
 
 pub fn regrowth(layer: Layer) -> Int { pasture(layer).ceil_div(regrowth_ticks) }
 
+// What a layer holds after a tick's growth, before any is eaten. A grazed pasture gains a 480th of
+// its full amount, stopping at full, and a fiftieth of anything beyond full withers.
+pub spec fn grown(amount: Int, layer: Layer, bloom: Bloom) -> Int {
+  full = pasture(layer)
+  if amount <= full { return min(amount + (full + 479) / 480, full) + bloom }
+  full + (amount - full) * 49 / 50 + bloom
+}
+
 pub type Food { pub readonly amounts: List<Int> }
   claim @amounts.size == layer_count
   claim every amount in @amounts { amount >= 0 }
+  // However long a patch blooms, withering stops its food from piling up for ever.
+  claim every layer in 0..layer_count {
+    @amounts[layer] <= pasture(layer) + 50 * patches.fastest_bloom
+  }
 
 pub fn Food.new() -> Food {
+  claim every layer in 0..layer_count { result.amounts[layer] == pasture(layer) }
+
   Food { amounts: List.filled_by(layer_count, layer => pasture(layer)) }
 }
 
@@ -45,6 +59,16 @@ pub fn Food.graze(edit self, shrimp: Swarm) -> List<Int> {
 
 pub fn Food.regrow(edit self, bloom: [Bloom]) {
   require bloom.size == layer_count
+  claim every layer in 0..layer_count {
+    @amounts[layer] == grown(old @amounts[layer], layer, bloom[layer])
+  }
+
+  // Only a bloom takes a layer past full, and only what's past full can wither.
+  claim every layer in 0..layer_count {
+    min(old @amounts[layer], pasture(layer))
+      <= @amounts[layer] - bloom[layer]
+      <= max(old @amounts[layer], pasture(layer))
+  }
 
   // Food comes back no faster than it grows, and none arrives from another layer.
   claim every layer in 0..layer_count {

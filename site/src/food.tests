@@ -24,3 +24,16 @@ test "what a patch leaves withers away" {
   for _ in 0..240 { food.regrow(no_bloom) }
   expect food == Food()
 }
+
+test "only the top sixty meters have a pasture" {
+  expect Food().amounts[..6] == [4, 6, 6, 4, 2, 1].map(billions => billions * 1_000_000_000)
+  expect Food().amounts[6..].all(amount => amount == 0)
+}
+
+test "a pasture that's within a mouthful of full settles at exactly full" {
+  var amounts = Food().amounts
+  amounts[1] += each(-1, 0, 1)
+  var food = Food { amounts }
+  food.regrow(no_bloom)
+  expect food == Food()
+}

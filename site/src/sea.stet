@@ -53,6 +53,18 @@ pub fn Sea.advance(edit self, call: Call, surface_light: Light, bloom: [Bloom]) 
       <= old @food.amounts[layer] + food.regrowth(layer) + bloom[layer]
   }
 
+  claim every layer in 0..layer_count {
+    @food.amounts[layer] + result.eaten[layer]
+      == food.grown(old @food.amounts[layer], layer, bloom[layer])
+  }
+
+  // No pasture loses food that nobody ate, or grows past full without a bloom.
+  claim every layer in 0..layer_count {
+    min(old @food.amounts[layer], food.pasture(layer))
+      <= @food.amounts[layer] + result.eaten[layer] - bloom[layer]
+      <= max(old @food.amounts[layer], food.pasture(layer))
+  }
+
   @signal.relay(call)
   @swarm.swim(@signal)
 
