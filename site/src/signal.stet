@@ -5,7 +5,11 @@ pub type Call = rise | sink
 
 pub type Signal { calls: [Call; layer_count] }
 
-pub fn Signal.new() -> Signal { Signal { calls: [Call.sink; layer_count] } }
+pub fn Signal.new() -> Signal {
+  claim every layer in 0..layer_count { result.heard_at(layer) == :sink }
+
+  Signal { calls: [Call.sink; layer_count] }
+}
 
 pub fn Signal.heard_at(self, layer: Layer) -> Call { @calls[layer] }
 

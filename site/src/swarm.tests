@@ -29,3 +29,23 @@ test "a shrimp swims one layer in a tick at most" {
   swarm.swim(Signal())
   expect swarm.counts[9..12] == [7, 37, 56]
 }
+
+test "a call changes nothing until the very tick that it reaches the shrimp" {
+  depth = each(1..30)
+  start = Swarm { counts: List.filled_by(30, layer => if layer == depth { 1000 } else { 0 }) }
+  var uncalled = copy start, signal = Signal()
+  uncalled.swim(signal)
+  for reached in 0..=depth {
+    signal.relay(:rise)
+    var called = copy start
+    called.swim(signal)
+    expect (called == uncalled) == (reached < depth)
+  }
+}
+
+test "stragglers hurry without straying, leaders dawdle, and all slow down near the surface" {
+  expect swimmers(100, 20, :rise, 10) == (90, 0) and swimmers(100, 10, :sink, 20) == (0, 90)
+  expect swimmers(100, 14, :rise, 10) == (80, 0) and swimmers(100, 13, :rise, 10) == (74, 7)
+  expect swimmers(100, 10, :rise, 20) == (15, 7) and swimmers(100, 20, :sink, 10) == (7, 15)
+  expect [0, 1, 2, 3].map(layer => swimmers(100, layer, :rise, layer).0) == [0, 4, 16, 36]
+}
