@@ -13,6 +13,11 @@ const worst_deaths_per_million = 1200
 pub type Belly = Int where 0 <= it <= full_belly
 
 pub fn digest(belly: Belly, mouthfuls: Int, population: Count) -> Belly {
+  // A belly empties without food, never faster than it burns, and fills when everyone eats.
+  claim if mouthfuls == 0 { result == max(belly - burn_per_tick, 0) }
+  claim if mouthfuls >= 0 { result >= belly - burn_per_tick }
+  claim if mouthfuls >= population > 0 { result > belly or result == full_belly }
+
   share = if population == 0 { 0 } else { mouthfuls * 1000 / population }
   (belly + share - burn_per_tick).clamp(0, full_belly)
 }
@@ -21,8 +26,15 @@ pub fn digest(belly: Belly, mouthfuls: Int, population: Count) -> Belly {
 pub fn starved_of(count: Count, belly: Belly) -> Int {
   claim 0 <= result <= count
   claim if belly >= starving_below { result == 0 }
+  claim (result > 0) == (count > 0 and 5 * belly < full_belly)
 
-  per_million = worst_deaths_per_million * max(starving_below - belly, 0) / starving_below
+  // Hunger is slow: even on an empty belly, it takes 12 in 10,000 at most, rounded up.
+  claim 10_000 * (result - 1) < 12 * count
+
+  if belly >= starving_below { return 0 }
+
+  // Just under the line, the rate would round down to nothing.
+  per_million = max(worst_deaths_per_million * (starving_below - belly) / starving_below, 1)
   (count * per_million).ceil_div(1_000_000)
 }
 
@@ -32,3 +44,4 @@ expect digest(1000, 50, 100) == 1350
 expect digest(100, 0, 100) == 0 and digest(100, 0, 0) == 0
 expect digest(full_belly, 100, 100) == full_belly
 expect starved_of(1_000_000, 0) == 1200 and starved_of(1_000_000, starving_below / 2) == 600
+expect starved_of(1, 21_583) == 1 and starved_of(1, 21_599) == 1 and starved_of(1, 21_600) == 0
