@@ -15,6 +15,7 @@ pub fn hunt(edit shrimp: Swarm, surface_light: Light) -> List<Int> {
   }
 
   claim shrimp.counts.sum() == old shrimp.counts.sum() - result.sum()
+  claim result.sum() >= 0
 
   caught =
     List.filled_by(layer_count, layer => caught_from(shrimp.counts[layer], layer, surface_light))

@@ -25,6 +25,9 @@ pub type Sea {
 pub data Events { caught: List<Int>, eaten: List<Int> }
 
 pub fn Sea.new() -> Sea {
+  claim result.swarm.counts.sum() == billion
+  claim every layer in 0..layer_count { result.signal.heard_at(layer) == :sink }
+
   belly = hunger.full_belly / 2
   Sea { signal: Signal(), swarm: Swarm(), food: Food(), belly, hunted: 0, starved: 0 }
 }
@@ -32,6 +35,38 @@ pub fn Sea.new() -> Sea {
 pub fn Sea.advance(edit self, call: Call, surface_light: Light, bloom: [Bloom]) -> Events {
   require bloom.size == layer_count
   claim result.caught.size == layer_count and result.eaten.size == layer_count
+
+  // The call sinks by exactly one layer.
+  claim @signal.heard_at(0) == call
+  claim every layer in 1..layer_count {
+    @signal.heard_at(layer) == (old @signal).heard_at(layer - 1)
+  }
+
+  // The shrimp swim once, by that call. Then hunters take from every bright layer that has any.
+  claim every layer in 0..layer_count {
+    present = (old @swarm).after_swim(@signal, layer)
+    0 <= result.caught[layer] <= present
+      and (result.caught[layer] > 0) == (is_bright(surface_light, layer) and present > 0)
+  }
+
+  // Each that escapes takes one mouthful from its own layer, for as long as the food there lasts.
+  claim every layer in 0..layer_count {
+    escaped = (old @swarm).after_swim(@signal, layer) - result.caught[layer]
+    result.eaten[layer] == min(escaped, food.grown(old @food.amounts[layer], layer, bloom[layer]))
+  }
+
+  // Those mouthfuls are shared among the shrimp that escaped.
+  claim @belly == hunger.digest(old @belly, result.eaten.sum(), billion - @hunted - old @starved)
+
+  // After that only hunger changes a layer, and it does just when bellies are under a fifth full.
+  claim every layer in 0..layer_count {
+    escaped = (old @swarm).after_swim(@signal, layer) - result.caught[layer]
+    if 5 * @belly < hunger.full_belly and escaped > 0 {
+      0 < escaped - @swarm.counts[layer] <= 1 + escaped * 12 / 10_000
+    } else {
+      @swarm.counts[layer] == escaped
+    }
+  }
 
   // All that hunters take comes from layers that are bright enough to see in.
   claim @hunted == old @hunted + result.caught.sum()
@@ -46,6 +81,10 @@ pub fn Sea.advance(edit self, call: Call, surface_light: Light, bloom: [Bloom]) 
   }
 
   claim @swarm.counts.sum() <= old @swarm.counts.sum()
+
+  // The dead stay dead, and the deep is safe even at noon.
+  claim @hunted >= old @hunted and @starved >= old @starved
+  claim every layer in 21..layer_count { result.caught[layer] == 0 }
 
   // What's eaten is gone from its layer, and only growth puts any back.
   claim every layer in 0..layer_count {

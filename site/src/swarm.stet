@@ -13,7 +13,7 @@ const straying_percent = 7
 
 pub type Swarm { pub readonly counts: List<Int> }
   claim @counts.size == layer_count
-  claim every count in @counts { count >= 0 }
+  claim every count in @counts { 0 <= count <= billion }
   claim @counts.sum() <= billion
 
 // A billion shrimp, resting near the bottom.
@@ -52,6 +52,7 @@ pub fn Swarm.lose(edit self, losses: [Int]) {
   proved require every layer in 0..layer_count { 0 <= losses[layer] <= @counts[layer] }
   claim every layer in 0..layer_count { @counts[layer] == old @counts[layer] - losses[layer] }
   claim @counts.sum() == old @counts.sum() - losses.sum()
+  claim losses.sum() >= 0
 
   for layer in 0..layer_count { @counts[layer] -= losses[layer] }
 }
