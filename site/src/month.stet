@@ -1,6 +1,7 @@
 // A month at sea: its weather, the swarm, and a record of all that has happened so far.
 import ./calendar { month_ticks }
 import ./hunger { Belly }
+import ./light { Light, is_bright }
 import ./patches { Patch }
 import ./sea { Sea }
 import ./signal { Call }
@@ -15,16 +16,44 @@ pub const last_seed = 9999
 pub type Seed = Int where 1 <= it <= last_seed
 
 // The state of the sea at one tick, and what happened on the way to it.
-pub data Sounding {
-  call: Call,
-  counts: List<Int>,
-  caught: List<Int>,
-  food: List<Int>,
-  eaten: Int,
-  belly: Belly,
-  alive: Int,
-  hunted: Int,
-  starved: Int,
+pub type Sounding {
+  pub readonly call: Call,
+  pub readonly counts: List<Int>,
+  pub readonly caught: List<Int>,
+  pub readonly food: List<Int>,
+  pub readonly eaten: Int,
+  pub readonly belly: Belly,
+  pub readonly alive: Int,
+  pub readonly hunted: Int,
+  pub readonly starved: Int,
+}
+  claim @counts.size == layer_count and @caught.size == layer_count and @food.size == layer_count
+  claim every count in @counts { count >= 0 }
+  // Every one of the billion is accounted for.
+  claim @alive == @counts.sum() and @hunted >= 0 and @starved >= 0
+  claim @alive + @hunted + @starved == 1_000_000_000
+
+spec fn Sounding.shows(self, now: Sea) -> Bool {
+  @call == now.signal.heard_at(0)
+    and @counts == now.swarm.counts
+    and @food == now.food.amounts
+    and @belly == now.belly
+    and @hunted == now.hunted
+    and @starved == now.starved
+}
+
+// Nobody has come back to life, and the catch came from the lit layers and spared none of them.
+spec fn Sounding.follows(self, previous: Sounding, surface_light: Light) -> Bool {
+  @hunted == previous.hunted + @caught.sum()
+    and @hunted >= previous.hunted
+    and @starved >= previous.starved
+    and every layer in 0..layer_count {
+      if is_bright(surface_light, layer) {
+        @caught[layer] > 0 or @counts[layer] == 0
+      } else {
+        @caught[layer] == 0
+      }
+    }
 }
 
 pub type Month {
@@ -35,8 +64,22 @@ pub type Month {
   // There's one for each tick, from 0 up to now.
   pub readonly soundings: List<Sounding>,
 }
+  claim 1 <= @soundings.size <= month_ticks + 1
+  // The gauges read the sea and the chart reads the soundings, so the two have to agree.
+  claim @soundings[@soundings.size - 1].shows(@sea)
+  // The chart draws each tick's catch over that tick's light.
+  claim every tick in 1..@soundings.size {
+    @soundings[tick].follows(@soundings[tick - 1], @sky.light_at(tick))
+  }
+  // A layer is hearing what was called as many ticks ago as it is layers down.
+  claim every layer in 0..layer_count {
+    made_at = @soundings.size - 1 - layer
+    @sea.signal.heard_at(layer) == if made_at < 0 { :sink } else { @soundings[made_at].call }
+  }
 
 pub fn Month.new(seed: Seed) -> Month {
+  claim result.seed == seed and result.tick() == 0 and result.alive() == 1_000_000_000
+
   start = Sea()
   nothing = List.filled(layer_count, 0)
   soundings: List<Sounding> = [sound(start, sea.Events { caught: nothing, eaten: nothing })]
@@ -45,7 +88,11 @@ pub fn Month.new(seed: Seed) -> Month {
 
 pub fn Month.tick(self) -> Int { @soundings.size - 1 }
 
-pub fn Month.alive(self) -> Int { @sea.swarm.population() }
+pub fn Month.alive(self) -> Int {
+  claim result + @sea.hunted + @sea.starved == 1_000_000_000
+
+  @sea.swarm.population()
+}
 
 pub fn Month.has_scattered(self) -> Bool { @alive() < smallest_swarm }
 
@@ -56,10 +103,31 @@ pub fn Month.at(self, tick: Int) -> read Sounding { @soundings[max(tick, 0)] }
 
 // A layer hears what was called as many ticks before as it is layers down.
 pub fn Month.heard_at(self, tick: Int, layer: Int) -> Call {
+  claim if tick == @tick() and 0 <= layer < layer_count { result == @sea.signal.heard_at(layer) }
+
   if tick < layer { :sink } else { @soundings[tick - layer].call }
 }
 
 pub fn Month.advance(edit self, call: Call) {
+  // A month lasts 28 days, unless the swarm falls below ten million first.
+  spec tick = (old @soundings).size
+  spec was_over = tick > 28 * 240 or old @sea.swarm.counts.sum() < 10_000_000
+  claim if was_over { identical(self, old self) }
+
+  // Until then, the sea moves on by one tick, under that tick's own light and bloom.
+  claim if not was_over {
+    (moved, events) =
+      (old @sea).advanced(call, @sky.light_at(tick), patches.bloom_at(@patches, tick))
+    @sea == moved
+      and @soundings.size == tick + 1
+      and @soundings[tick].caught == events.caught
+      and @soundings[tick].eaten == events.eaten.sum()
+  }
+
+  // The past and the weather are never rewritten.
+  claim @soundings[..tick] == old @soundings
+  claim identical(@sky, old @sky) and @patches == old @patches and @seed == old @seed
+
   if @is_over() { return }
   next = @tick() + 1
   events = @sea.advance(call, @sky.light_at(next), patches.bloom_at(@patches, next))
@@ -90,6 +158,9 @@ pub fn Month.food_outlook(self, ticks: Int) -> List<List<Int>> {
 }
 
 fn sound(now: Sea, events: sea.Events) -> Sounding {
+  proved require events.caught.size == layer_count
+  claim result.shows(now) and result.caught == events.caught and result.eaten == events.eaten.sum()
+
   Sounding {
     call: now.signal.heard_at(0),
     counts: now.swarm.counts,

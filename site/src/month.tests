@@ -93,3 +93,15 @@ test "pulses with short gaps hold the swarm at one depth, as the advice says" {
     if tick >= 60 and tick % 10 == 0 { expect 13 <= month.sea.swarm.middle() <= 15 }
   }
 }
+
+test "the first patch shows in the soundings from its first tick to its last" {
+  var month = Month(1)
+  for _ in 0..120 { month.advance(:sink) }
+  expect month.at(79).food[2] == 6_000_000_000 and month.at(80).food[2] == 6_270_000_000
+  expect month.at(118).food[2] < month.at(119).food[2]
+  expect month.at(120).food[2] < month.at(119).food[2]
+}
+
+test "a month has the weather of its own seed" (seed: Seed) {
+  expect Month(seed).sky == Sky.from_seed(seed) and Month(seed).patches == patches.from_seed(seed)
+}

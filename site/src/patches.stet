@@ -33,6 +33,18 @@ pub fn from_seed(seed: Int) -> List<Patch> {
 }
 
 pub fn bloom_at(patches: [Patch], tick: Int) -> List<Bloom> {
+  claim result.size == water.layer_count
+
+  // Food blooms only within two layers of a patch, during its four hours, and then it does.
+  claim every layer in 0..water.layer_count {
+    result[layer] == 0
+      or any it in patches { 0 <= tick - it.start < 40 and -2 <= layer - it.layer <= 2 }
+  }
+
+  claim if patches.first_where(it => 0 <= tick - it.start < 40) is some(it) {
+    result[it.layer] == fastest_bloom
+  }
+
   patch = patches.first_where(it => 0 <= tick - it.start < bloom_ticks)
   List.filled_by(water.layer_count, layer => if patch is some(it) { it.growth(layer) } else { 0 })
 }

@@ -120,3 +120,10 @@ pub fn Sea.advance(edit self, call: Call, surface_light: Light, bloom: [Bloom]) 
 
   Events { caught, eaten }
 }
+
+// A claim can't make a call that edits, so it names a tick by this.
+pub fn Sea.advanced(self, call: Call, surface_light: Light, bloom: [Bloom]) -> (Sea, Events) {
+  var moved = copy self
+  events = moved.advance(call, surface_light, bloom)
+  (moved, events)
+}
