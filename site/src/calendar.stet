@@ -5,6 +5,10 @@ pub const ticks_per_day = 24 * ticks_per_hour
 pub const night_count = 28
 pub const month_ticks = night_count * ticks_per_day
 
+// The chart looks a day or two beyond each end of the month. This leaves it years to spare, and is
+// only here so that sums of ticks can't overflow.
+pub type Tick = Int where -1_000_000 <= it <= 1_000_000
+
 pub type Night = Int where 1 <= it <= night_count
 
 // The noon that ends the month belongs to its last night.

@@ -51,6 +51,7 @@ pub fn Food.graze(edit self, shrimp: Swarm) -> List<Int> {
   }
 
   claim every layer in 0..layer_count { @amounts[layer] == old @amounts[layer] - result[layer] }
+  claim 0 <= result.sum() <= shrimp.counts.sum()
 
   eaten = List.filled_by(layer_count, layer => min(@amounts[layer], shrimp.counts[layer]))
   for layer in 0..layer_count { @amounts[layer] -= eaten[layer] }

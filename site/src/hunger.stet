@@ -12,10 +12,10 @@ const worst_deaths_per_million = 1200
 
 pub type Belly = Int where 0 <= it <= full_belly
 
-pub fn digest(belly: Belly, mouthfuls: Int, population: Count) -> Belly {
+pub fn digest(belly: Belly, mouthfuls: Count, population: Count) -> Belly {
   // A belly empties without food, never faster than it burns, and fills when everyone eats.
   claim if mouthfuls == 0 { result == max(belly - burn_per_tick, 0) }
-  claim if mouthfuls >= 0 { result >= belly - burn_per_tick }
+  claim result >= belly - burn_per_tick
   claim if mouthfuls >= population > 0 { result > belly or result == full_belly }
 
   share = if population == 0 { 0 } else { mouthfuls * 1000 / population }

@@ -78,7 +78,9 @@ pub type Month {
   }
 
 pub fn Month.new(seed: Seed) -> Month {
-  claim result.seed == seed and result.tick() == 0 and result.alive() == 1_000_000_000
+  claim result.seed == seed
+    and result.tick() == 0
+    and result.sea.swarm.counts.sum() == 1_000_000_000
 
   start = Sea()
   nothing = List.filled(layer_count, 0)
@@ -109,6 +111,9 @@ pub fn Month.heard_at(self, tick: Int, layer: Int) -> Call {
 }
 
 pub fn Month.advance(edit self, call: Call) {
+  claim never panics
+  claim terminates
+
   // A month lasts 28 days, unless the swarm falls below ten million first.
   spec tick = (old @soundings).size
   spec was_over = tick > 28 * 240 or old @sea.swarm.counts.sum() < 10_000_000
@@ -158,7 +163,8 @@ pub fn Month.food_outlook(self, ticks: Int) -> List<List<Int>> {
 }
 
 fn sound(now: Sea, events: sea.Events) -> Sounding {
-  proved require events.caught.size == layer_count
+  proved require events.caught.size == layer_count and events.eaten.size == layer_count
+  proved require every mouthfuls in events.eaten { 0 <= mouthfuls <= 1_000_000_000 }
   claim result.shows(now) and result.caught == events.caught and result.eaten == events.eaten.sum()
 
   Sounding {

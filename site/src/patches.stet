@@ -1,6 +1,6 @@
 // Patches of plankton bloom for a few hours, each at its own depth.
 import random
-import ./calendar { midnight_of, night_count }
+import ./calendar { Tick, midnight_of, night_count }
 import ./water { Layer }
 
 pub const bloom_ticks = 40
@@ -12,7 +12,7 @@ pub const fastest_bloom = 3 * edge_growth
 // Mouthfuls that a layer gains in a tick.
 pub type Bloom = Int where 0 <= it <= fastest_bloom
 
-pub data Patch { start: Int, layer: Layer }
+pub data Patch { start: Tick, layer: Layer }
 
 // Every night has a patch, and some have one in the evening and another toward morning. The first
 // night's is in the easiest place.
@@ -32,7 +32,7 @@ pub fn from_seed(seed: Int) -> List<Patch> {
   found
 }
 
-pub fn bloom_at(patches: [Patch], tick: Int) -> List<Bloom> {
+pub fn bloom_at(patches: [Patch], tick: Tick) -> List<Bloom> {
   claim result.size == water.layer_count
 
   // Food blooms only within two layers of a patch, during its four hours, and then it does.

@@ -115,6 +115,7 @@ pub fn Sea.advance(edit self, call: Call, surface_light: Light, bloom: [Bloom]) 
   @belly = hunger.digest(@belly, eaten.sum(), @swarm.population())
 
   starving = @swarm.counts.map(count => hunger.starved_of(count, @belly))
+  prove starving.sum() >= 0
   @swarm.lose(starving)
   @starved += starving.sum()
 
@@ -123,6 +124,9 @@ pub fn Sea.advance(edit self, call: Call, surface_light: Light, bloom: [Bloom]) 
 
 // A claim can't make a call that edits, so it names a tick by this.
 pub fn Sea.advanced(self, call: Call, surface_light: Light, bloom: [Bloom]) -> (Sea, Events) {
+  require bloom.size == layer_count
+  claim never panics
+
   var moved = copy self
   events = moved.advance(call, surface_light, bloom)
   (moved, events)

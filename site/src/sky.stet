@@ -1,7 +1,7 @@
 // The sun, the moon and the clouds, and the light that they put on the water.
 import math { tau }
 import random
-import ./calendar { midnight_of, month_ticks, night_count, ticks_per_day, ticks_per_hour }
+import ./calendar { Tick, midnight_of, month_ticks, night_count, ticks_per_day, ticks_per_hour }
 import ./light { Light, noon_light }
 
 const starlight = 60.0
@@ -15,7 +15,7 @@ pub const eclipse_night = 15
 const eclipse_half_ticks = 2.5 * F64(ticks_per_hour)
 
 // A cloud is thickest at its middle tick. A thickness runs from 0 to 1.
-pub data Cloud { middle: Int, half_ticks: Int, thickness: F64 }
+pub data Cloud { middle: Tick, half_ticks: Int, thickness: F64 }
 
 pub data Sky { clouds: List<Cloud> = [] }
 
@@ -37,12 +37,14 @@ pub fn Sky.from_seed(seed: Int) -> Sky {
   Sky { clouds }
 }
 
-pub fn Sky.light_at(self, tick: Int) -> Light {
+pub fn Sky.light_at(self, tick: Tick) -> Light {
+  claim never panics
+
   clear = max(sunlight(tick), moonlight(tick))
   max(clear - thickest_shade * @cover(tick), starlight).to_int_clamped(0, noon_light)
 }
 
-fn Sky.cover(self, tick: Int) -> F64 {
+fn Sky.cover(self, tick: Tick) -> F64 {
   cloud = @clouds.first_where(it => (tick - it.middle).abs() < it.half_ticks) else return 0.0
   cloud.thickness * plateau(F64(tick - cloud.middle) / F64(cloud.half_ticks))
 }
@@ -57,7 +59,7 @@ fn plateau(x: F64) -> F64 {
 pub fn sun_height(tick: Int) -> F64 { (tau * F64(tick) / F64(ticks_per_day)).cos() }
 
 // The moon falls behind the sun as it ages, so it rises later each night.
-pub fn moon_height(tick: Int) -> F64 {
+pub fn moon_height(tick: Tick) -> F64 {
   (tau * (F64(tick) / F64(ticks_per_day) - moon_age(tick))).cos()
 }
 
@@ -72,12 +74,12 @@ pub fn moon_peaks(first: Int, last: Int) -> List<Int> {
 }
 
 // This goes from 0 at the new moon, through 0.5 at the full moon, toward 1.
-pub fn moon_age(tick: Int) -> F64 {
+pub fn moon_age(tick: Tick) -> F64 {
   F64((tick - midnight_of(1)).floor_mod(month_ticks)) / F64(month_ticks)
 }
 
 // How much of the moon the earth's shadow covers, from 0 to 1.
-pub fn eclipse(tick: Int) -> F64 {
+pub fn eclipse(tick: Tick) -> F64 {
   plateau(F64(tick - midnight_of(eclipse_night)) / eclipse_half_ticks)
 }
 
@@ -86,7 +88,7 @@ pub fn sunlight(tick: Int) -> F64 {
   F64(noon_light) * max(height, 0.0).pow(0.6)
 }
 
-pub fn moonlight(tick: Int) -> F64 {
+pub fn moonlight(tick: Tick) -> F64 {
   lit_share = (1.0 - (tau * moon_age(tick)).cos()) / 2.0
   full_moon_light * lit_share.pow(0.4) * max(moon_height(tick), 0.0).pow(0.35)
     * (1.0 - eclipse(tick))

@@ -52,7 +52,6 @@ pub fn Swarm.lose(edit self, losses: [Int]) {
   proved require every layer in 0..layer_count { 0 <= losses[layer] <= @counts[layer] }
   claim every layer in 0..layer_count { @counts[layer] == old @counts[layer] - losses[layer] }
   claim @counts.sum() == old @counts.sum() - losses.sum()
-  claim losses.sum() >= 0
 
   for layer in 0..layer_count { @counts[layer] -= losses[layer] }
 }
