@@ -9,6 +9,23 @@ pub data Entry { night: Int, moon: Text, hunted: Int, starved: Int, alive: Int, 
 pub Entry is fields.Fields
 
 pub fn entries(month: Month) -> List<Entry> {
+  claim result.size == max(month.tick().ceil_div(240), 1)
+
+  // Each night's losses lead from one night's survivors to the next's, beginning with the billion
+  // and ending with those that are alive now.
+  claim every i, row in result {
+    before = if i == 0 { 1_000_000_000 } else { result[i - 1].alive }
+    row.night == i + 1 and row.alive == before - row.hunted - row.starved
+  }
+
+  claim result[result.size - 1].alive == month.sea.swarm.counts.sum()
+
+  // A night's losses are those from its noon to the next, each under its own cause.
+  claim every i, row in result {
+    (first, last) = (month.soundings[240 * i], month.soundings[min(240 * i + 240, month.tick())])
+    row.hunted == last.hunted - first.hunted and row.starved == last.starved - first.starved
+  }
+
   List.filled_by(nights_played(month), i => entry(month, i + 1))
 }
 

@@ -32,3 +32,9 @@ test "the verdict names what took the most" {
 }
 
 expect in_millions(1_000_000_000) == "1,000 M" and in_millions(12_499_999) == "12 M"
+
+test "a month that hasn't begun has one empty night" {
+  expect entries(played(0, 0)) == [
+    Entry { night: 1, moon: "New moon", hunted: 0, starved: 0, alive: 1_000_000_000, bellies: 50 },
+  ]
+}

@@ -65,6 +65,7 @@ pub type Month {
   pub readonly soundings: List<Sounding>,
 }
   claim 1 <= @soundings.size <= month_ticks + 1
+  claim @soundings[0].alive == 1_000_000_000
   // The gauges read the sea and the chart reads the soundings, so the two have to agree.
   claim @soundings[@soundings.size - 1].shows(@sea)
   // The chart draws each tick's catch over that tick's light.
