@@ -84,8 +84,7 @@ pub fn Month.new(seed: Seed) -> Month {
     and result.sea.swarm.counts.sum() == 1_000_000_000
 
   start = Sea()
-  nothing = List.filled(layer_count, 0)
-  soundings: List<Sounding> = [sound(start, sea.Events { caught: nothing, eaten: nothing })]
+  soundings: List<Sounding> = [sound(start, sea.Events())]
   Month { seed, sky: Sky.from_seed(seed), patches: patches.from_seed(seed), sea: start, soundings }
 }
 
@@ -99,7 +98,11 @@ pub fn Month.alive(self) -> Int {
 
 pub fn Month.has_scattered(self) -> Bool { @alive() < smallest_swarm }
 
-pub fn Month.is_over(self) -> Bool { @tick() >= month_ticks or @has_scattered() }
+pub fn Month.is_over(self) -> Bool {
+  claim never panics
+
+  @tick() >= month_ticks or @has_scattered()
+}
 
 // Before the month began, the swarm was resting just as it is at tick 0.
 pub fn Month.at(self, tick: Int) -> read Sounding { @soundings[max(tick, 0)] }
@@ -122,10 +125,11 @@ pub fn Month.advance(edit self, call: Call) {
 
   // Until then, the sea moves on by one tick, under that tick's own light and bloom.
   claim if not was_over {
-    (moved, events) =
-      (old @sea).advanced(call, @sky.light_at(tick), patches.bloom_at(@patches, tick))
-    @sea == moved
+    (old @sea).advanced(call, @sky.light_at(tick), patches.bloom_at(@patches, tick))
+        is some((moved, events))
+      and @sea == moved
       and @soundings.size == tick + 1
+      and @soundings[tick].call == call
       and @soundings[tick].caught == events.caught
       and @soundings[tick].eaten == events.eaten.sum()
   }
@@ -140,10 +144,32 @@ pub fn Month.advance(edit self, call: Call) {
   @soundings.push(sound(@sea, events))
 }
 
+// The sea after some more calls, each made as `advance` would make it.
+spec fn Month.sea_after(self, calls: [Call]) -> Sea? {
+  require calls.size <= month_ticks
+
+  last = calls.last() else return @sea
+  tick = @soundings.size - 1 + calls.size
+  before = try @sea_after(calls[..calls.size - 1])
+  (moved, _) = try before.advanced(last, @sky.light_at(tick), patches.bloom_at(@patches, tick))
+  moved
+}
+
 // The soundings that would follow if these calls were made, one in each tick.
 pub fn Month.forecast(self, calls: [Call]) -> List<Sounding> {
+  require calls.size <= month_ticks
+  claim result.size == calls.size
+  claim every ahead, sounding in result {
+    @sea_after(calls[..ahead + 1]) is some(then) and sounding.shows(then)
+  }
+
   var future = copy @sea, soundings = List<Sounding>()
   for ahead, call in calls {
+    invariant @sea_after(calls[..ahead]) == future and soundings.size == ahead
+    invariant every i, sounding in soundings {
+      @sea_after(calls[..i + 1]) is some(then) and sounding.shows(then)
+    }
+
     tick = @tick() + 1 + ahead
     events = future.advance(call, @sky.light_at(tick), patches.bloom_at(@patches, tick))
     soundings.push(sound(future, events))
@@ -164,8 +190,6 @@ pub fn Month.food_outlook(self, ticks: Int) -> List<List<Int>> {
 }
 
 fn sound(now: Sea, events: sea.Events) -> Sounding {
-  proved require events.caught.size == layer_count and events.eaten.size == layer_count
-  proved require every mouthfuls in events.eaten { 0 <= mouthfuls <= 1_000_000_000 }
   claim result.shows(now) and result.caught == events.caught and result.eaten == events.eaten.sum()
 
   Sounding {

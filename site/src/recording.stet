@@ -10,9 +10,21 @@ type Ticks = Int where 0 <= it <= month_ticks
 pub data Recording { seed: Seed, spells: List<Ticks>, is_over: Bool }
 pub Recording is Json
 
+// The call that's made in each tick of some spells.
+spec fn calls_in(spells: [Ticks]) -> [Call] {
+  ticks = spells.last() else return []
+  call: Call = if spells.size % 2 == 1 { :sink } else { :rise }
+  calls_in(spells[..spells.size - 1]) + range_list(0, ticks).map(_ => call)
+}
+
 pub fn record(played: Month) -> Recording {
+  claim result.seed == played.seed and result.is_over == played.is_over()
+  claim calls_in(result.spells) == played.soundings[1..].map(sounding => sounding.call)
+
   var spells: List<Ticks> = [0]
-  for sounding in played.soundings[1..] {
+  for done, sounding in played.soundings[1..] {
+    invariant calls_in(spells) == played.soundings[1..][..done].map(it => it.call)
+
     if sounding.call != call_in(spells.size - 1) { spells.push(0) }
     spells[spells.size - 1] += 1
   }
@@ -20,10 +32,29 @@ pub fn record(played: Month) -> Recording {
   Recording { seed: played.seed, spells, is_over: played.is_over() }
 }
 
+spec fn has_followed(played: Month, calls: [Call]) -> Bool {
+  ticks = played.soundings.size - 1
+  (ticks == calls.size or (ticks < calls.size and played.is_over()))
+    and every tick in 0..ticks { played.soundings[tick + 1].call == calls[tick] }
+}
+
 pub fn Recording.replay(self) -> Month {
+  // It makes the recorded calls in order, and stops short only if the month ends.
+  claim result.seed == @seed and has_followed(result, calls_in(@spells))
+
   var played = Month(@seed)
   for spell, ticks in @spells {
-    for _ in 0..ticks { played.advance(call_in(spell)) }
+    invariant played.seed == @seed and has_followed(played, calls_in(@spells[..spell]))
+
+    for done in 0..ticks {
+      invariant played.seed == @seed
+      invariant has_followed(
+        played,
+        calls_in(@spells[..spell]) + range_list(0, done).map(_ => call_in(spell)),
+      )
+
+      played.advance(call_in(spell))
+    }
   }
 
   played
@@ -46,3 +77,25 @@ test "a month that begins with a call has an empty first silence" {
   for call in [Call.rise, :rise, :sink] { played.advance(call) }
   expect record(played) == Recording { seed: 7, spells: [0, 2, 1], is_over: false }
 }
+
+test "a long month reads back from its JSON, even if it has ended early" (
+  seed: Seed,
+  spells: [u8; 40],
+) {
+  var played = Month(seed)
+  for spell, ticks in spells {
+    for _ in 0..ticks {
+      played.advance(if spell % 2 == 0 { :rise } else { :sink })
+    }
+  }
+
+  expect json.decode<Recording>(json.encode(record(played))).replay() == played
+}
+
+test "a replay stops where the swarm scatters, however much more was saved" {
+  played = Recording { seed: 1, spells: [6720, 6720, 0, 5], is_over: false }.replay()
+  expect played.has_scattered() and played.sea.hunted == 0
+  expect record(played) == Recording { seed: 1, spells: [played.tick()], is_over: true }
+}
+
+expect Recording { seed: 7, spells: [], is_over: false }.replay() == Month(7)

@@ -22,7 +22,15 @@ pub type Sea {
 
 // What happened in each layer during a tick: shrimp that were caught, and mouthfuls that were
 // eaten.
-pub data Events { caught: List<Int>, eaten: List<Int> }
+pub type Events { pub readonly caught: List<Int>, pub readonly eaten: List<Int> }
+  claim @caught.size == layer_count and @eaten.size == layer_count
+  claim every mouthfuls in @eaten { 0 <= mouthfuls <= billion }
+
+// Nothing has happened.
+pub fn Events.new() -> Events {
+  nothing = List.filled(layer_count, 0)
+  Events { caught: nothing, eaten: nothing }
+}
 
 pub fn Sea.new() -> Sea {
   claim result.swarm.counts.sum() == billion
@@ -34,7 +42,6 @@ pub fn Sea.new() -> Sea {
 
 pub fn Sea.advance(edit self, call: Call, surface_light: Light, bloom: [Bloom]) -> Events {
   require bloom.size == layer_count
-  claim result.caught.size == layer_count and result.eaten.size == layer_count
 
   // The call sinks by exactly one layer.
   claim @signal.heard_at(0) == call
@@ -122,8 +129,9 @@ pub fn Sea.advance(edit self, call: Call, surface_light: Light, bloom: [Bloom]) 
   Events { caught, eaten }
 }
 
-// A claim can't make a call that edits, so it names a tick by this.
-pub fn Sea.advanced(self, call: Call, surface_light: Light, bloom: [Bloom]) -> (Sea, Events) {
+// A claim can't make a call that edits, so it names a tick by this. The result is only optional
+// so that a recursive spec can use it (`stet doc PROVE-MORE.grows`).
+pub fn Sea.advanced(self, call: Call, surface_light: Light, bloom: [Bloom]) -> (Sea, Events)? {
   require bloom.size == layer_count
   claim never panics
 
