@@ -105,3 +105,12 @@ test "the first patch shows in the soundings from its first tick to its last" {
 test "a month has the weather of its own seed" (seed: Seed) {
   expect Month(seed).sky == Sky.from_seed(seed) and Month(seed).patches == patches.from_seed(seed)
 }
+
+// A save is only a seed and some calls, and a shared address only a seed. So if these figures
+// change, so does every saved month and every sea that's been shared. They were recorded from a
+// run.
+test "the same calls in the same sea end as they always have" {
+  (seed, hunted, starved) = each((1, 510_400_053, 146_544_683), (42, 547_665_725, 149_006_613))
+  month = play(seed, it => by_the_clock(it))
+  expect (month.sea.hunted, month.sea.starved) == (hunted, starved)
+}

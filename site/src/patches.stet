@@ -64,3 +64,17 @@ test "each patch has finished blooming before the next begins" (seed: u16) {
     expect patches[i].start >= patches[i - 1].start + bloom_ticks
   }
 }
+
+// bloom_at looks at only one patch, so it would lose the second of two that overlapped.
+test "in every sea, each night has a patch or two, and each blooms in full" {
+  for seed in 1..=9999 {
+    patches = from_seed(seed)
+    var per_night = [0; 28]
+    for i, patch in patches {
+      per_night[patch.start / 240] += 1
+      expect i == 0 or patch.start >= patches[i - 1].start + 40
+    }
+
+    expect per_night.all(count => count is 1 | 2)
+  }
+}
