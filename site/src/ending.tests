@@ -80,6 +80,14 @@ test "a worse month leaves the record standing" {
   expect figure(tab, "#best") == 900_000_000
 }
 
+test "a month that's better by one shrimp takes the record" {
+  played = played_by_the_clock(10)
+  tab = open_title(saved: json.encode(recording.record(played)))
+  tab.store(:local, "best", "{played.alive() - 1}")
+  tab.click("See your last chart")
+  expect tab.stored(:local, "best") == "{played.alive()}"
+}
+
 test "the chart can be saved as a picture" {
   tab = open_ending(played_by_the_clock(10))
   tab.click("Save the chart")

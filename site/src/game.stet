@@ -32,6 +32,10 @@ pub var progress = 0.0
 
 var holds = Set<Hold>()
 
+// The chart is shown just when the month is over, and no key stays held outside of play.
+tested claim (@phase == :finished) == @current.is_over()
+tested claim @phase == :playing or @holds.is_empty()
+
 live saved_month = storage.slot("month", Recording { seed: 1, spells: [], is_over: false })
 pub live saved = @saved_month.found
 

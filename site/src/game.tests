@@ -37,3 +37,58 @@ test "the address chooses the sea, unless it names none that exists" {
   tab.click("Begin a new month")
   expect text_of(tab, "#night") == "Night 1 of 28"
 }
+
+test "each tick gets the call that was held then" {
+  tab = open_game()
+  wait(1s)
+  tab.key_down("space")
+  wait(500ms)
+  tab.key_up("space")
+  wait(250ms)
+  tab.click("Pause")
+  expect tab.stored(:local, "month") == `{"seed":1,"spells":[20,10,5],"is_over":false}`
+}
+
+test "a slow frame costs no more than half an hour" {
+  tab = open_title()
+  tab.set_frame_rate(1)
+  tab.click("Begin the month")
+  wait(4s)
+  expect text_of(tab, "#time") == "14:00 · New moon"
+}
+
+test "the month behind the title never replaces the player's save" {
+  earlier = `{"seed":7,"spells":[30,20],"is_over":false}`
+  tab = open_title(saved: earlier)
+  tab.click("Swift")
+
+  // That takes it past a noon, and hiding the tab would pause and save a real month.
+  wait(5s)
+  tab.hide()
+  tab.show()
+  expect tab.stored(:local, "month") == earlier
+  expect tab.is_visible("Carry on from night 1")
+}
+
+test "two tabs play their own months, and the last to save wins" {
+  first = open_title(saved: `{"seed":7,"spells":[100],"is_over":false}`)
+  second = open_title()
+  first.click("Carry on from night 1")
+  second.click("Begin a new month")
+  second.key_down("space")
+  wait(1s)
+  second.click("Pause")
+  expect first.stored(:local, "month") == `{"seed":1,"spells":[0,20],"is_over":false}`
+  first.click("Pause")
+  expect second.stored(:local, "month") == `{"seed":7,"spells":[120],"is_over":false}`
+}
+
+test "the game goes on when there's no room to save it" {
+  tab = open_title(saved: `{"seed":1,"spells":[235],"is_over":false}`)
+  tab.set_storage_full(true)
+  tab.click("Carry on from night 1")
+  tab.key_down("space")
+  wait(1250ms)
+  expect tab.stored(:local, "month") == `{"seed":1,"spells":[235],"is_over":false}`
+  expect text_of(tab, "#time") == "14:00 · Waxing crescent"
+}
