@@ -1,5 +1,6 @@
 // A month at sea: its weather, the swarm, and a record of all that has happened so far.
 import ./calendar { month_ticks }
+import ./food
 import ./hunger { Belly }
 import ./light { Light, is_bright }
 import ./patches { Patch }
@@ -178,12 +179,35 @@ pub fn Month.forecast(self, calls: [Call]) -> List<Sounding> {
   soundings
 }
 
+spec fn has_grown(before: [Int], after: [Int], bloom: [patches.Bloom]) -> Bool {
+  before.size == layer_count
+    and after.size == layer_count
+    and bloom.size == layer_count
+    and every layer in 0..layer_count {
+      after[layer] == food.grown(before[layer], layer, bloom[layer])
+    }
+}
+
 // The food in each layer for some ticks to come, if none of it is eaten.
 pub fn Month.food_outlook(self, ticks: Int) -> List<List<Int>> {
-  var food = copy @sea.food, outlook = List<List<Int>>()
-  for tick in @tick() + 1..=@tick() + ticks {
-    food.regrow(patches.bloom_at(@patches, tick))
-    outlook.push(food.amounts)
+  require ticks <= month_ticks
+  claim result.size == max(ticks, 0)
+  claim every ahead, amounts in result {
+    before = if ahead == 0 { @sea.food.amounts } else { result[ahead - 1] }
+    has_grown(before, amounts, patches.bloom_at(@patches, @soundings.size + ahead))
+  }
+
+  var uneaten = copy @sea.food, outlook = List<List<Int>>()
+  for ahead in 0..ticks {
+    invariant outlook.size == ahead
+    invariant uneaten.amounts == if ahead == 0 { @sea.food.amounts } else { outlook[ahead - 1] }
+    invariant every i, amounts in outlook {
+      before = if i == 0 { @sea.food.amounts } else { outlook[i - 1] }
+      has_grown(before, amounts, patches.bloom_at(@patches, @soundings.size + i))
+    }
+
+    uneaten.regrow(patches.bloom_at(@patches, @tick() + 1 + ahead))
+    outlook.push(uneaten.amounts)
   }
 
   outlook
