@@ -29,6 +29,17 @@ const top_layer = 2
 const climb_hours = 4
 
 pub fn advise(month: Month, call: Call) -> Advice {
+  // It warns of hunters just when they take more than one in 20,000 in a tick. It never cries
+  // hunger falsely, and only food or hunters come before that warning.
+  spec now = month.soundings[month.soundings.size - 1]
+  spec is_starving = 5 * month.sea.belly < hunger.full_belly
+  claim (result == :hunted) == (20_000 * now.caught.sum() > now.alive)
+  claim if is_starving {
+    result is :starving | :feeding | :hunted | :let_go
+  } else {
+    result != :starving
+  }
+
   latest = month.soundings[month.tick()]
   middle = month.sea.swarm.middle()
   if latest.caught.sum() > latest.alive / 20_000 { return :hunted }

@@ -38,3 +38,21 @@ test "a month that hasn't begun has one empty night" {
     Entry { night: 1, moon: "New moon", hunted: 0, starved: 0, alive: 1_000_000_000, bellies: 50 },
   ]
 }
+
+expect in_millions(12_500_000) == "13 M"
+
+test "the verdict's praise falls at 900, 700, 400 and 10 million" {
+  var month = Month(1)
+  while not month.is_over() {
+    month.advance(:sink)
+    opening = match month.alive() {
+      900_000_000..=1_000_000_000 => "A feast"
+      700_000_000..=899_999_999 => "A fine month"
+      400_000_000..=699_999_999 => "There’s still a crowd"
+      10_000_000..=399_999_999 => "A hard month"
+      else => "Too few were left"
+    }
+
+    expect verdict(month).starts_with(opening)
+  }
+}

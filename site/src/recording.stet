@@ -99,3 +99,8 @@ test "a replay stops where the swarm scatters, however much more was saved" {
 }
 
 expect Recording { seed: 7, spells: [], is_over: false }.replay() == Month(7)
+
+test "a save names the night that it carries on from" {
+  (ticks, night) = each((39, 1), (40, 2), (6520, 28))
+  expect Recording { seed: 1, spells: [200, ticks], is_over: false }.night() == night
+}

@@ -37,3 +37,14 @@ test "the moon is overhead at each of its peaks" {
   expect peaks.size == 27 and peaks.has(midnight_of(15))
   expect peaks.all(tick => moon_height(tick) > 0.999)
 }
+
+test "each night is named for the moon at its midnight" {
+  for night in 1..=28 {
+    age = moon_age(midnight_of(night))
+    name = moon_name(night)
+    expect (name == "Lunar eclipse") == (eclipse(midnight_of(night)) > 0.0)
+    expect (name == "First quarter") == (age == 0.25) and (name == "Last quarter") == (age == 0.75)
+    expect name.starts_with("Waxing") == (0.0 < age < 0.5 and age != 0.25)
+    expect name.ends_with("gibbous") == (0.25 < age < 0.75 and age != 0.5)
+  }
+}
