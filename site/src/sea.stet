@@ -42,6 +42,7 @@ pub fn Sea.new() -> Sea {
 
 pub fn Sea.advance(edit self, call: Call, surface_light: Light, bloom: [Bloom]) -> Events {
   require bloom.size == layer_count
+  claim never panics
 
   // The call sinks by exactly one layer.
   claim @signal.heard_at(0) == call
@@ -115,15 +116,23 @@ pub fn Sea.advance(edit self, call: Call, surface_light: Light, bloom: [Bloom]) 
   @swarm.swim(@signal)
 
   caught = hunters.hunt(edit @swarm, surface_light)
+
+  // These bounds, and those below, show that no sum overflows.
+  prove every count in caught { 0 <= count <= billion }
+  prove 0 <= @hunted + caught.sum() <= billion
   @hunted += caught.sum()
 
   @food.regrow(bloom)
   eaten = @food.graze(@swarm)
+  prove every mouthfuls in eaten { 0 <= mouthfuls <= billion }
   @belly = hunger.digest(@belly, eaten.sum(), @swarm.population())
 
+  prove every count in @swarm.counts { 0 <= count <= billion }
   starving = @swarm.counts.map(count => hunger.starved_of(count, @belly))
+  prove every count in starving { 0 <= count <= billion }
   prove starving.sum() >= 0
   @swarm.lose(starving)
+  prove 0 <= @starved + starving.sum() <= billion
   @starved += starving.sum()
 
   Events { caught, eaten }
