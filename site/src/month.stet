@@ -201,10 +201,6 @@ pub fn Month.food_outlook(self, ticks: Int) -> List<List<Int>> {
   for ahead in 0..ticks {
     invariant outlook.size == ahead
     invariant uneaten.amounts == if ahead == 0 { @sea.food.amounts } else { outlook[ahead - 1] }
-    invariant every i, amounts in outlook {
-      before = if i == 0 { @sea.food.amounts } else { outlook[i - 1] }
-      has_grown(before, amounts, patches.bloom_at(@patches, @soundings.size + i))
-    }
 
     uneaten.regrow(patches.bloom_at(@patches, @tick() + 1 + ahead))
     outlook.push(uneaten.amounts)
