@@ -23,7 +23,13 @@ test "the month is saved each noon" {
 }
 
 test "a save that makes no sense is ignored" {
-  tab = open_title(saved: each("junk", `{"seed":1,"spells":[-5],"is_over":false}`))
+  tab = open_title(
+    saved: each(
+      "junk",
+      `{"seed":0,"spells":[5],"is_over":false}`,
+      `{"seed":1,"spells":[-5],"is_over":false}`,
+    )
+  )
   tab.click("Begin the month")
   expect text_of(tab, "#alive") == "1,000,000,000"
 }

@@ -101,6 +101,7 @@ pub fn Month.has_scattered(self) -> Bool { @alive() < smallest_swarm }
 
 pub fn Month.is_over(self) -> Bool {
   claim never panics
+  claim result == (@soundings.size > 28 * 240 or @sea.swarm.counts.sum() < 10_000_000)
 
   @tick() >= month_ticks or @has_scattered()
 }

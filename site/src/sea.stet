@@ -70,7 +70,7 @@ pub fn Sea.advance(edit self, call: Call, surface_light: Light, bloom: [Bloom]) 
   claim every layer in 0..layer_count {
     escaped = (old @swarm).after_swim(@signal, layer) - result.caught[layer]
     if 5 * @belly < hunger.full_belly and escaped > 0 {
-      0 < escaped - @swarm.counts[layer] <= 1 + escaped * 12 / 10_000
+      0 < escaped - @swarm.counts[layer] <= (escaped * 12 + 9999) / 10_000
     } else {
       @swarm.counts[layer] == escaped
     }
