@@ -98,3 +98,36 @@ test "the game goes on when there's no room to save it" {
   expect tab.stored(:local, "month") == `{"seed":1,"spells":[235],"is_over":false}`
   expect text_of(tab, "#time") == "14:00 · Waxing crescent"
 }
+
+test "opening a friend's sea asks before it wipes the saved month" {
+  earlier = `{"seed":7,"spells":[400,100],"is_over":false}`
+  tab = open_title(saved: earlier)
+  tab.visit("/?sea=42")
+  tab.click("Begin a new month")
+  expect tab.stored(:local, "month") == earlier
+  expect tab.is_visible("It has reached night 3 in sea 7, and will be lost.")
+  tab.click("Cancel")
+  expect tab.stored(:local, "month") == earlier
+  tab.click("Begin a new month")
+  tab.click("Replace it")
+  expect tab.stored(:local, "month") == `{"seed":42,"spells":[0],"is_over":false}`
+}
+
+test "a tab that was left paused asks before it undoes another tab's play" {
+  forgotten = open_game()
+  wait(1s)
+  forgotten.click("Pause")
+  other = open_title()
+  other.click("Carry on from night 1")
+  wait(1s)
+  other.click("Pause")
+
+  forgotten.click("Carry on")
+  forgotten.hide()
+  forgotten.show()
+  expect other.stored(:local, "month") == `{"seed":1,"spells":[40],"is_over":false}`
+  forgotten.click("Replace it")
+  wait(500ms)
+  forgotten.click("Pause")
+  expect other.stored(:local, "month") == `{"seed":1,"spells":[30],"is_over":false}`
+}
