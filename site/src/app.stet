@@ -5,7 +5,17 @@ import ./ending { Ending }
 import ./game
 import ./gauges { Counsel, Gauges }
 import ./menus { PauseMenu, Title }
+import ./recording { Recording }
 import ./stage { MonthStrip, Stage }
+
+// Play saves as it goes. So it begins only from the save, from a month that has all of the save in
+// it, or once the player has agreed to lose the save.
+claim before game.enter(next) {
+  next != :playing
+    or Recording.replay called
+    or Recording.leads_to returned true
+    or dialog.confirm(title: "Replace the saved month?") returned true
+}
 
 view Page() {
   <main class="dark" on.keydown={press(event)} on.keyup={game.release(:key(event.key))}>

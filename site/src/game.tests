@@ -131,3 +131,31 @@ test "a tab that was left paused asks before it undoes another tab's play" {
   forgotten.click("Pause")
   expect other.stored(:local, "month") == `{"seed":1,"spells":[30],"is_over":false}`
 }
+
+test "no way into play wipes a save unasked, even one that the tab hasn't heard of" {
+  set_time_limit(120s)
+  unfinished = `{"seed":1,"spells":[5],"is_over":false}`
+  scattered = `{"seed":1,"spells":[6720],"is_over":true}`
+  ways: List<(Text, List<Text>, List<Text>)> = [
+    ("", [], ["Begin the month"]),
+    (unfinished, [], ["Carry on from night 1"]),
+    (scattered, [], ["See your last chart"]),
+    (unfinished, ["Carry on from night 1", "Pause"], ["Carry on"]),
+    (unfinished, ["Carry on from night 1", "Pause"], ["Start over", "Go back"]),
+    (scattered, ["See your last chart"], ["Try a new sea"]),
+    (scattered, ["See your last chart"], ["Play this sea again"]),
+  ]
+
+  (earlier, clicks_before, clicks_after) = ways[each(0..ways.size)]
+  tab = open_title(saved: earlier)
+  tab.set_frame_rate(1)
+  for button in clicks_before { tab.click(button) }
+  wait(1s)
+
+  // A tab that's frozen in the background isn't told of another's save.
+  newer = `{"seed":7,"spells":[30,20],"is_over":false}`
+  tab.store(:local, "month", newer, is_heard: false)
+  for button in clicks_after { tab.click(button) }
+  tab.hide()
+  expect tab.stored(:local, "month") == newer
+}

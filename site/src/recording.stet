@@ -60,6 +60,30 @@ pub fn Recording.replay(self) -> Month {
   played
 }
 
+// Whether a month has all that this recorded, so that it can be saved in its place with no loss.
+pub fn Recording.leads_to(self, played: Month) -> Bool {
+  spec calls = calls_in(@spells)
+  claim if result and calls.size > 0 { played.seed == @seed and begins_with(played, calls) }
+
+  var tick = 0
+  for spell, ticks in @spells {
+    invariant tick == calls_in(@spells[..spell]).size and (tick == 0 or played.seed == @seed)
+    invariant begins_with(played, calls_in(@spells[..spell]))
+
+    if ticks == 0 { continue }
+    if played.seed != @seed or ticks > played.tick() - tick { return false }
+    if played.soundings[tick + 1..][..ticks].any(it => it.call != call_in(spell)) { return false }
+    tick += ticks
+  }
+
+  true
+}
+
+spec fn begins_with(played: Month, calls: [Call]) -> Bool {
+  calls.size < played.soundings.size
+    and every tick in 0..calls.size { played.soundings[tick + 1].call == calls[tick] }
+}
+
 pub fn Recording.night(self) -> Night { calendar.night_of(@spells.sum(ticks => Int(ticks))) }
 
 fn call_in(spell: Int) -> Call {
