@@ -1,6 +1,7 @@
 // The game that's being played, and its clock.
 import router
 import storage
+import widgets/dialog
 import ./advice
 import ./calendar { ticks_per_day }
 import ./month { Month, Seed }
@@ -65,18 +66,55 @@ pub fn first_seed() -> Seed {
   Seed.of(asked) else random_seed()
 }
 
-pub fn start(seed: Seed) {
-  take_up(Month(seed))
+pub action start(seed: Seed) {
+  skip if running
+
+  // The month that's on the screen has been given up already, but the title shows none.
+  fresh = Month(seed)
+  if not await may_replace_save(if @phase == :title { fresh } else { @current }) { return }
+  take_up(fresh)
   save()
 }
 
-pub fn take_up(take chosen: Month) {
-  @current = chosen
-  @progress = 0.0
-  if @current.is_over() { finish() } else { resume() }
+pub fn carry_on() {
+  @saved_month.read_again()
+  if @saved is some(latest) { take_up(latest.replay()) }
 }
 
-pub fn resume() {
+pub action resume() {
+  skip if running
+
+  if await may_replace_save(@current) { play() }
+}
+
+// Asks the player, unless all that's saved is part of `known`.
+fn may_replace_save(known: Month) -> Bool {
+  // A tab that was frozen in the background hasn't heard of what the others have saved.
+  @saved_month.read_again()
+  latest = @saved_month.value
+  if latest.leads_to(known) { return true }
+
+  detail = if latest.is_over {
+    "Your last chart will be lost."
+  } else {
+    "It has reached night {latest.night()} in sea {latest.seed}, and will be lost."
+  }
+
+  await dialog.confirm(
+    "Replace the saved month?",
+    detail: detail,
+    accept: "Replace it",
+    is_destructive: true,
+  )
+}
+
+fn take_up(take chosen: Month) {
+  @current = chosen
+  @progress = 0.0
+  if @current.is_over() { finish() } else { play() }
+}
+
+fn play() {
   enter(:playing)
   Window.focus("sea")
 }

@@ -81,6 +81,7 @@ test "two tabs play their own months, and the last to save wins" {
   second = open_title()
   first.click("Carry on from night 1")
   second.click("Begin a new month")
+  second.click("Replace it")
   second.key_down("space")
   wait(1s)
   second.click("Pause")
@@ -97,6 +98,11 @@ test "the game goes on when there's no room to save it" {
   wait(1250ms)
   expect tab.stored(:local, "month") == `{"seed":1,"spells":[235],"is_over":false}`
   expect text_of(tab, "#time") == "14:00 · Waxing crescent"
+
+  // The save has fallen behind, but it's this same month, so there's nothing to ask.
+  tab.click("Pause")
+  tab.click("Carry on")
+  expect tab.count(css("dialog")) == 0
 }
 
 test "opening a friend's sea asks before it wipes the saved month" {
@@ -111,6 +117,15 @@ test "opening a friend's sea asks before it wipes the saved month" {
   tab.click("Begin a new month")
   tab.click("Replace it")
   expect tab.stored(:local, "month") == `{"seed":42,"spells":[0],"is_over":false}`
+}
+
+test "the title asks before it wipes a finished chart" {
+  tab = open_title(saved: `{"seed":1,"spells":[6720],"is_over":true}`)
+  tab.click("Begin a new month")
+  expect tab.is_visible("Your last chart will be lost.")
+  tab.click("Cancel")
+  tab.click("See your last chart")
+  expect text_of(tab, "h1") == "The swarm scattered on night 18"
 }
 
 test "a tab that was left paused asks before it undoes another tab's play" {

@@ -11,7 +11,7 @@ pub view Title() {
     <Instructions/>
     <div class="row">
       if game.saved is some(saved) {
-        <button class="primary" autofocus on.click={game.take_up(saved.replay())}>
+        <button class="primary" autofocus on.click={game.carry_on()}>
           if saved.is_over { "See your last chart" } else { "Carry on from night {saved.night()}" }
         </button>
         <button on.click={game.start(game.first_seed())}>"Begin a new month"</button>
