@@ -80,6 +80,15 @@ test "a worse month leaves the record standing" {
   expect figure(tab, "#best") == 900_000_000
 }
 
+test "a worse month leaves the record standing, even one that this tab hasn't heard of" {
+  tab = open_title(saved: json.encode(recording.record(played_by_the_clock(10, ticks: 6712))))
+  tab.click("Carry on from night 28")
+  tab.store(:local, "best", "900000000", is_heard: false)
+  wait(500ms)
+  expect tab.stored(:local, "best") == "900000000"
+  expect figure(tab, "#best") == 900_000_000
+}
+
 test "a month that's better by one shrimp takes the record" {
   played = played_by_the_clock(10)
   tab = open_title(saved: json.encode(recording.record(played)))
