@@ -128,7 +128,9 @@ pub fn pause() {
 fn finish() {
   enter(:finished)
   save()
-  if not @current.has_scattered() and @current.alive() > @best { @saved_best.set(@current.alive()) }
+  if @current.has_scattered() { return }
+  alive = @current.alive()
+  @saved_best.change(most => most = max(most, alive))
 }
 
 fn save() { @saved_month.set(recording.record(@current)) }
