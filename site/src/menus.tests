@@ -41,6 +41,18 @@ test "a key that's let go during a pause isn't stuck down afterward" {
   expect not is_ringing(tab)
 }
 
+test "letting go of Space doesn't end a pause that began while it was held" {
+  tab = open_game()
+  tab.key_down("space")
+  tab.click("Pause")
+  tab.key_repeat("space")
+  tab.key_up("space")
+  expect tab.is_visible("Paused")
+
+  tab.press("space")
+  expect not tab.is_visible("Paused")
+}
+
 test "after a pause, Space rings the bell and doesn't press Pause again" {
   tab = open_game()
   tab.click("Pause")
