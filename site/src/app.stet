@@ -57,7 +57,7 @@ fn press(event: KeyEvent) {
   if game.phase != :playing or event.ctrl or event.meta or event.alt { return }
   match event.key {
     " " | "ArrowUp" => game.hold(:key(event.key))
-    "p" | "P" | "Escape" => game.pause()
+    "p" | "P" | "Escape" => if not event.repeat { game.pause() }
     else => return
   }
 

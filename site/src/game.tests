@@ -122,7 +122,7 @@ test "opening a friend's sea asks before it wipes the saved month" {
 test "the title asks before it wipes a finished chart" {
   tab = open_title(saved: `{"seed":1,"spells":[6720],"is_over":true}`)
   tab.click("Begin a new month")
-  expect tab.is_visible("Your last chart will be lost.")
+  expect tab.is_visible("Your last chart will be lost.") and tab.is_focused("Cancel")
   tab.click("Cancel")
   tab.click("See your last chart")
   expect text_of(tab, "h1") == "The swarm scattered on night 18"

@@ -26,7 +26,7 @@ pub view Title() {
 }
 
 pub view PauseMenu() {
-  <dialog.Dialog aria-label="Paused" on.close={game.resume()}>
+  <dialog.Dialog aria-label="Paused" on.close={game.resume()} on.keydown={ignore_if_held(event)}>
     <div class="stack">
       <h2>"Paused"</h2>
       <Instructions/>
@@ -37,6 +37,11 @@ pub view PauseMenu() {
       </div>
     </div>
   </dialog.Dialog>
+}
+
+// A key that was held as the pause began goes on repeating, and would end it.
+fn ignore_if_held(event: KeyEvent) {
+  if event.repeat and event.key is " " | "Enter" | "Escape" { event.prevent_default() }
 }
 
 action start_over() {
