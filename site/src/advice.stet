@@ -123,3 +123,13 @@ test "under a bright moon it doesn't tell the player to wait for the dark" {
 
   expect advise(month, :sink) == :moonlit
 }
+
+test "it doesn't call the swarm safe while a call is about to lift it into the noon" {
+  var month = Month(1)
+  for tick in 0..225 {
+    month.advance(if 40 <= tick < 120 or tick >= 200 { :rise } else { :sink })
+  }
+
+  expect month.forecast(List.filled(70, Call.sink))[69].hunted - month.sea.hunted > 3_000_000
+  expect advise(month, :sink) == :passing
+}
