@@ -40,6 +40,13 @@ pub fn advise(month: Month, call: Call) -> Advice {
     result != :starving
   }
 
+  // It calls the swarm safe only if nobody has just been caught, and no call is on its way to it.
+  claim if result == :keep_still {
+    call == :sink
+      and now.caught.sum() <= 0
+      and every layer in 0..=25 { month.sea.signal.heard_at(layer) == :sink }
+  }
+
   latest = month.soundings[month.tick()]
   middle = month.sea.swarm.middle()
   if latest.caught.sum() > latest.alive / 20_000 { return :hunted }
@@ -132,4 +139,26 @@ test "it doesn't call the swarm safe while a call is about to lift it into the n
 
   expect month.forecast(List.filled(70, Call.sink))[69].hunted - month.sea.hunted > 3_000_000
   expect advise(month, :sink) == :passing
+}
+
+test "a swarm that's called safe loses under one in a million if the player keeps still" (
+  seed: month.Seed,
+  delay: u8,
+  ringing: u8,
+) {
+  // It has supper, and is then called for up to four hours, beginning between six and noon.
+  var played = Month(seed)
+  for tick in 0..180 + Int(delay) % 60 {
+    played.advance(if 40 <= tick < 120 { :rise } else { :sink })
+  }
+
+  for _ in 0..ringing % 40 { played.advance(:rise) }
+  for _ in 0..40 {
+    if advise(played, :sink) == :keep_still {
+      hunted = played.forecast(List.filled(70, Call.sink))[69].hunted - played.sea.hunted
+      expect hunted < 1000
+    }
+
+    played.advance(:sink)
+  }
 }
