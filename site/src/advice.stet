@@ -61,7 +61,14 @@ pub fn advise(month: Month, call: Call) -> Advice {
   if call == :rise { return :passing }
   if middle < home_layer { return :sinking }
   if is_moon_in_the_way(month) { return :moonlit }
-  if is_time_to_call(month) { :call_now } else { :keep_still }
+  if is_time_to_call(month) { return :call_now }
+
+  // A call goes on sinking after it's let go, and the stragglers come home last.
+  for layer in 0..middle {
+    if month.sea.signal.heard_at(layer) == :rise { return :passing }
+  }
+
+  if latest.caught.sum() > 0 { :sinking } else { :keep_still }
 }
 
 // The call of a timid player, who rings only when told to and lets go at the first warning.
