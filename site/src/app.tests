@@ -1,5 +1,5 @@
 import test_tabs { css, wait }
-import ./helpers { is_ringing, open_game, sea_color }
+import ./helpers { is_ringing, open_game, open_title, sea_color }
 
 with test_tabs
 
@@ -69,6 +69,23 @@ test "the strip fills in as the night goes by, and is wiped by starting over" {
   tab.click("Go back")
   wait(250ms)
   expect tab.color_at(strip, 8.0, 64.0).b < 40
+}
+
+test "the strip forgets the old month when starting over on a phone that's held sideways" {
+  tab = open_title(saved: `{"seed":1,"spells":[0,245],"is_over":false}`)
+  tab.click("Swift")
+  tab.click("Carry on from night 2")
+  wait(250ms)
+  expect tab.color_at(css("#strip"), 23.0, 22.0).r > 150
+
+  tab.resize(800, 380)
+  tab.click("Pause")
+  tab.click("Start over")
+  tab.click("Go back")
+  wait(7500ms)
+  tab.resize(1280, 800)
+  wait(250ms)
+  expect tab.color_at(css("#strip"), 23.0, 22.0).r < 60
 }
 
 test "sound is off at first, and Space rings the bell without turning it off again" {
