@@ -1,4 +1,4 @@
-import test_tabs { css, wait }
+import test_tabs { BrowserTab, TestColor, css, wait }
 import ./helpers { is_ringing, open_game, open_title, sea_color }
 
 with test_tabs
@@ -86,6 +86,36 @@ test "the strip forgets the old month when starting over on a phone that's held 
   tab.resize(1280, 800)
   wait(250ms)
   expect tab.color_at(css("#strip"), 23.0, 22.0).r < 60
+}
+
+fn first_night_in_the_strip(tab: BrowserTab) -> List<TestColor> {
+  [22.0, 44.0, 64.0].flat_map(y => [3.0, 10.0, 17.0].map(x => tab.color_at(css("#strip"), x, y)))
+}
+
+test "the strip looks as it would if painted afresh, whatever the window did meanwhile" {
+  set_time_limit(120s)
+  (width, height) = each((560, 600), (400, 600), (560, 380))
+  starts_over = each(false, true)
+  tab = open_title(saved: `{"seed":1,"spells":[0,240],"is_over":false}`)
+  tab.resize(560, 600)
+  tab.click("Swift")
+  tab.click("Carry on from night 2")
+  wait(250ms)
+
+  tab.resize(width, height)
+  if starts_over {
+    for button in ["Pause", "Start over", "Go back"] { tab.click(button) }
+  }
+
+  wait(7500ms)
+  tab.resize(560, 600)
+  wait(250ms)
+  painted = first_night_in_the_strip(tab)
+
+  tab.reload()
+  tab.click(css("button.primary"))
+  wait(250ms)
+  expect painted == first_night_in_the_strip(tab)
 }
 
 test "sound is off at first, and Space rings the bell without turning it off again" {
