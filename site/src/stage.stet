@@ -48,6 +48,9 @@ fn animate_strip(canvas: HTMLCanvasElement) {
   var painted_tick = 0, painted_size = (0, 0)
   loop {
     _ = await Window.next_frame()
+
+    // A short window hides the strip, and the month may start over before it's seen again.
+    if canvas.client_height == 0 { painted_size = (0, 0) }
     pen = brush.fitted_pen(canvas) else continue
     tick = game.current.tick()
     size = (canvas.width, canvas.height)
