@@ -40,6 +40,10 @@ pub fn advise(month: Month, call: Call) -> Advice {
     result != :starving
   }
 
+  // That other news can't hide hunger unless it's true.
+  claim if result == :feeding { 5 * now.eaten > now.alive }
+  claim if result == :let_go { call == :rise }
+
   // It calls the swarm safe only if nobody has just been caught, and no call is on its way to it.
   claim if result == :keep_still {
     call == :sink

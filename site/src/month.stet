@@ -66,7 +66,7 @@ pub type Month {
   pub readonly soundings: List<Sounding>,
 }
   claim 1 <= @soundings.size <= month_ticks + 1
-  claim @soundings[0].alive == 1_000_000_000
+  claim @soundings[0].alive == 1_000_000_000 and @soundings[0].caught.all(count => count == 0)
   // The gauges read the sea and the chart reads the soundings, so the two have to agree.
   claim @soundings[@soundings.size - 1].shows(@sea)
   // The chart draws each tick's catch over that tick's light.
@@ -165,9 +165,16 @@ pub fn Month.forecast(self, calls: [Call]) -> List<Sounding> {
     @sea_after(calls[..ahead + 1]) is some(then) and sounding.shows(then)
   }
 
+  // The advice adds up the catches, so they have to be all that the hunters would take.
+  claim every ahead, sounding in result {
+    before = if ahead == 0 { @sea.hunted } else { result[ahead - 1].hunted }
+    sounding.hunted == before + sounding.caught.sum()
+  }
+
   var future = copy @sea, soundings = List<Sounding>()
   for ahead, call in calls {
     invariant @sea_after(calls[..ahead]) == future and soundings.size == ahead
+    invariant future.hunted == if ahead == 0 { @sea.hunted } else { soundings[ahead - 1].hunted }
     invariant every i, sounding in soundings {
       @sea_after(calls[..i + 1]) is some(then) and sounding.shows(then)
     }
