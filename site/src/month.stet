@@ -174,7 +174,6 @@ pub fn Month.forecast(self, calls: [Call]) -> List<Sounding> {
   var future = copy @sea, soundings = List<Sounding>()
   for ahead, call in calls {
     invariant @sea_after(calls[..ahead]) == future and soundings.size == ahead
-    invariant future.hunted == if ahead == 0 { @sea.hunted } else { soundings[ahead - 1].hunted }
     invariant every i, sounding in soundings {
       @sea_after(calls[..i + 1]) is some(then) and sounding.shows(then)
     }

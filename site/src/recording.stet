@@ -44,10 +44,10 @@ pub fn Recording.replay(self) -> Month {
 
   var played = Month(@seed)
   for spell, ticks in @spells {
+    // The month has followed every spell before this one.
     invariant played.seed == @seed and has_followed(played, calls_in(@spells[..spell]))
 
     for done in 0..ticks {
-      invariant played.seed == @seed
       invariant has_followed(
         played,
         calls_in(@spells[..spell]) + range_list(0, done).map(_ => call_in(spell)),
