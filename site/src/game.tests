@@ -1,5 +1,5 @@
 import test_tabs { css, wait }
-import ./helpers { open_game, open_title, text_of }
+import ./helpers { open_game, open_title, saved_month, text_of }
 
 with test_tabs
 
@@ -42,6 +42,37 @@ test "the address chooses the sea, unless it names none that exists" {
   tab.visit("/?sea=-3")
   tab.click("Begin a new month")
   expect text_of(tab, "#night") == "Night 1 of 28"
+}
+
+test "the address follows a new sea, and Back goes where it would have gone" {
+  tab = open_title(saved: `{"seed":1,"spells":[6720],"is_over":true}`)
+  tab.visit("/?before")
+  tab.visit("/?sea=1")
+  tab.click("See your last chart")
+  wait(1s)
+  tab.click("Try a new sea")
+  expect saved_month(tab).seed != 1
+  expect tab.address() == "/?sea={saved_month(tab).seed}"
+  tab.back()
+  expect tab.address() == "/?before"
+}
+
+test "a friend's address stays until the player carries on in another sea" {
+  tab = open_title(saved: `{"seed":7,"spells":[400,100],"is_over":false}`)
+  tab.visit("/?sea=42")
+  tab.click("Begin a new month")
+  tab.click("Cancel")
+  expect tab.address() == "/?sea=42"
+  tab.click("Carry on from night 3")
+  expect tab.address() == "/?sea=7"
+}
+
+test "an address with no sea gets none, and one with an invalid sea gets the one that was drawn" {
+  has_sea = each(false, true)
+  tab = open_title()
+  tab.visit(if has_sea { "/?sea=-3" } else { "/" })
+  tab.click("Begin the month")
+  expect tab.address() == if has_sea { "/?sea={saved_month(tab).seed}" } else { "/" }
 }
 
 test "each tick gets the call that was held then" {

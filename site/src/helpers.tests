@@ -1,4 +1,6 @@
+import json
 import test_tabs { BrowserTab, TestColor, css, open_blank_tab }
+import ./recording { Recording }
 
 // An hour of the game is half a second. At four frames a second, each frame is five ticks.
 pub fn open_title(saved: Str = "") -> BrowserTab {
@@ -14,6 +16,10 @@ pub fn open_game() -> BrowserTab {
   tab = open_title()
   tab.click("Begin the month")
   tab
+}
+
+pub fn saved_month(tab: BrowserTab) -> Recording {
+  json.decode<Recording>(tab.stored(:local, "month") else panic("no month is saved"))
 }
 
 pub fn is_ringing(tab: BrowserTab) -> Bool { tab.name_of(css("#sea")).contains("ringing") }
