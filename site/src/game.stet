@@ -37,6 +37,11 @@ var holds = Set<Hold>()
 tested claim (@phase == :finished) == @current.is_over()
 tested claim @phase == :playing or @holds.is_empty()
 
+// Once a month is on the screen, the address never names another sea.
+tested claim @phase == :title
+  or router.query("sea") is none
+  or router.query("sea") == "{@current.seed}"
+
 live saved_month = storage.slot("month", Recording { seed: 1, spells: [], is_over: false })
 pub live saved = @saved_month.found
 

@@ -3,12 +3,12 @@ import test_tabs { BrowserTab, TestColor, css, open_blank_tab }
 import ./recording { Recording }
 
 // An hour of the game is half a second. At four frames a second, each frame is five ticks.
-pub fn open_title(saved: Str = "") -> BrowserTab {
+pub fn open_title(saved: Str = "", address: Str = "/?sea=1") -> BrowserTab {
   tab = open_blank_tab()
   tab.resize(1280, 800)
   tab.set_frame_rate(4)
   if not saved.is_empty() { tab.store(:local, "month", saved) }
-  tab.visit("/?sea=1")
+  tab.visit(address)
   tab
 }
 
