@@ -1,4 +1,5 @@
 // The game that's being played, and its clock.
+import browser
 import router
 import storage
 import widgets/dialog
@@ -153,6 +154,19 @@ pub fn hold(what: Hold) {
 }
 
 pub fn release(what: Hold) { @holds.swap_remove(what) }
+
+// An address that has a sea follows the month on the screen, so that it can be shared.
+task name_the_sea {
+  run while @phase != :title and router.query("sea") is not none
+  restart on @current.seed, router.url
+
+  address = URL(window.location.href)
+  address.search_params.set("sea", "{@current.seed}")
+
+  // A browser leaves a fragment's backslashes as they are, but a link can't have any.
+  link = safe_href(address.search + address.hash.replace(`\`, "%5C"))
+  router.replace(link else panic("an encoded query and fragment make a safe link"))
+}
 
 task pause_when_away {
   loop {

@@ -103,12 +103,27 @@ test "whatever sea the address had is replaced, and the rest of it stays" {
     ("/?sea=north", "/?sea=7"),
     ("/?sea=7&sea=42", "/?sea=7"),
     ("/index.html?from=ann&sea=42&to=bo#top", "/index.html?from=ann&sea=7&to=bo#top"),
+    (`/?sea=42#a\b`, "/?sea=7#a%5Cb"),
     ("/?season=42#sea=42", "/?season=42#sea=42"),
   )
   tab = open_title(saved: `{"seed":7,"spells":[5],"is_over":false}`, address: opened)
   tab.click("Carry on from night 1")
   expect tab.address() == shared
   expect tab.is_focused(css("#sea"))
+}
+
+test "a chart keeps the focus on its heading as the address changes" {
+  tab = open_title(saved: `{"seed":7,"spells":[6720],"is_over":true}`)
+  tab.click("See your last chart")
+  expect tab.address() == "/?sea=7" and tab.is_focused(css("h1"))
+}
+
+test "going back past a fragment doesn't bring the old sea back to the address" {
+  tab = open_title(saved: `{"seed":7,"spells":[5],"is_over":false}`, address: "/?sea=42")
+  tab.visit("/?sea=42#top")
+  tab.click("Carry on from night 1")
+  tab.back()
+  expect tab.is_visible("Pause") and tab.address() == "/?sea=7"
 }
 
 test "each tick gets the call that was held then" {
