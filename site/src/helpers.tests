@@ -18,6 +18,11 @@ pub fn open_game() -> BrowserTab {
   tab
 }
 
+pub fn tap_with(tab: BrowserTab, button: Str, finger: Int) {
+  tab.finger_down(button, 10.0, 10.0, finger: finger)
+  tab.finger_up(finger: finger)
+}
+
 pub fn saved_month(tab: BrowserTab) -> Recording {
   json.decode<Recording>(tab.stored(:local, "month") else panic("no month is saved"))
 }

@@ -1,5 +1,5 @@
 import test_tabs { css, wait }
-import ./helpers { is_ringing, open_game, open_title, text_of }
+import ./helpers { is_ringing, open_game, open_title, tap_with, text_of }
 
 with test_tabs
 
@@ -74,6 +74,20 @@ test "holding a key down neither begins nor ends a pause, beyond what its first 
     expect tab.is_visible("Paused") == (was_paused and not (key == "space" and way == 2))
     if tab.is_visible("Paused") { tab.click("Carry on") }
   }
+}
+
+test "a second finger works Sound and Pause while the first holds the sea" {
+  tab = open_game()
+  tab.finger_down(css("#sea"), 100.0, 300.0)
+  tap_with(tab, "Sound", finger: 2)
+  expect tab.attribute("Sound", "aria-pressed") == "true" and is_ringing(tab)
+  tap_with(tab, "Pause", finger: 2)
+  expect tab.is_visible("Paused")
+  tab.finger_up()
+  wait(1s)
+  expect tab.is_visible("Paused")
+  tab.tap("Carry on")
+  expect not is_ringing(tab)
 }
 
 test "after a pause, Space rings the bell and doesn't press Pause again" {
