@@ -1,0 +1,92 @@
+import test_tabs { BrowserTab, css, wait }
+import ./helpers { is_ringing, open_game, open_title, saved_month, tap_with, text_of }
+
+with test_tabs
+
+// In the last four, a thumb is on the sea for some or all of the press.
+type Way = click | enter | lone_finger | second_finger | thumb_slides | thumb_lifts | thumb_lands
+
+fn press(tab: BrowserTab, button: Str, way: Way) {
+  sea = css("#sea")
+  match way {
+    :click => tab.click(button)
+    :enter => tab.press_in(button, "enter")
+    :lone_finger => tab.tap(button)
+    :second_finger | :thumb_slides | :thumb_lifts => {
+      tab.finger_down(sea, 100.0, 300.0)
+      tab.finger_down(button, 10.0, 10.0, finger: 2)
+      if way == :thumb_slides { tab.finger_move(sea, 60.0, 400.0) }
+      for finger in if way == :thumb_lifts { [1, 2] } else { [2, 1] } {
+        tab.finger_up(finger: finger)
+      }
+    }
+    :thumb_lands => {
+      tab.finger_down(button, 10.0, 10.0)
+      tab.finger_down(sea, 100.0, 300.0, finger: 2)
+      tab.finger_up()
+      tab.finger_up(finger: 2)
+    }
+  }
+}
+
+test "Sound and Pause act once, however they're pressed" {
+  set_time_limit(120s)
+  tab = open_game()
+  tab.set_frame_rate(1)
+  for way in Way.all {
+    for is_on in [true, false] {
+      press(tab, "Sound", way)
+      expect (way, tab.attribute("Sound", "aria-pressed")) == (way, some("{is_on}"))
+    }
+
+    press(tab, "Pause", way)
+    wait(1s)
+    expect (way, tab.is_visible("Paused")) == (way, true)
+    tab.tap("Carry on")
+    expect not tab.is_visible("Paused") and not is_ringing(tab)
+  }
+}
+
+test "a second finger presses nothing if it slides off a button or onto one, or is interrupted" {
+  tab = open_game()
+  tab.finger_down(css("#sea"), 100.0, 300.0)
+  tab.finger_down("Sound", 10.0, 10.0, finger: 2)
+  tab.finger_move("Pause", 10.0, 10.0, finger: 2)
+  tab.finger_up(finger: 2)
+  tab.finger_down(css("#sea"), 900.0, 20.0, finger: 2)
+  tab.finger_move("Pause", 10.0, 10.0, finger: 2)
+  tab.finger_up(finger: 2)
+  tab.finger_down("Pause", 10.0, 10.0, finger: 2)
+  tab.cancel_touch()
+  expect tab.attribute("Sound", "aria-pressed") == "false" and not tab.is_visible("Paused")
+}
+
+test "the menus' buttons work while a thumb rests on the sea" {
+  set_time_limit(120s)
+  tab = open_title()
+  tab.finger_down(css("#sea"), 100.0, 300.0)
+  for button in ["Begin the month", "Pause", "Gentle", "Carry on"] {
+    tap_with(tab, button, finger: 2)
+  }
+
+  wait(1s)
+  tap_with(tab, "Pause", finger: 2)
+  expect saved_month(tab).spells == [12]
+  for button in ["Start over", "Go back"] { tap_with(tab, button, finger: 2) }
+  expect saved_month(tab).spells == [0] and not tab.is_visible("Paused")
+}
+
+test "the chart's buttons work under a thumb that was down as the month ended, but not too soon" {
+  set_time_limit(120s)
+  tab = open_title(saved: `{"seed":1,"spells":[4120],"is_over":false}`)
+  tab.click(css("button.primary"))
+  tab.finger_down(css("#sea"), 100.0, 300.0)
+  wait(500ms)
+
+  // A test can't aim at a disabled button, so this aims at the start of its row.
+  tap_with(tab, css(".summary .row"), finger: 2)
+  expect text_of(tab, "h1") == "The swarm scattered on night 18"
+  wait(1s)
+  tap_with(tab, css(".summary .row"), finger: 2)
+  expect saved_month(tab).spells == [0]
+}
