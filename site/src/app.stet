@@ -1,7 +1,9 @@
+import browser
 import icons { Icon }
 import widgets/dialog
 import ./bell { SoundButton }
 import ./ending { Ending }
+import ./fingers
 import ./game
 import ./gauges { Counsel, Gauges }
 import ./menus { PauseMenu, Title }
@@ -18,7 +20,12 @@ claim before game.enter(next) {
 }
 
 view Page() {
-  <main class="dark" on.keydown={press(event)} on.keyup={game.release(:key(event.key))}>
+  <main
+    class="dark"
+    on.mount={fingers.listen(element)}
+    on.keydown={press(event)}
+    on.keyup={game.release(:key(event.key))}
+  >
     if game.phase == :finished { <Ending/> } else { <Game/> }
     <dialog.ConfirmDialog/>
   </main>

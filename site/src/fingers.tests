@@ -43,7 +43,7 @@ test "Sound and Pause act once, however they're pressed" {
     wait(1s)
     expect (way, tab.is_visible("Paused")) == (way, true)
     tab.tap("Carry on")
-    expect not tab.is_visible("Paused") and not is_ringing(tab)
+    expect (way, tab.is_visible("Paused"), is_ringing(tab)) == (way, false, false)
   }
 }
 
@@ -89,4 +89,17 @@ test "the chart's buttons work under a thumb that was down as the month ended, b
   wait(1s)
   tap_with(tab, css(".summary .row"), finger: 2)
   expect saved_month(tab).spells == [0]
+}
+
+test "lifting a thumb doesn't press a button that has appeared under it" {
+  set_time_limit(120s)
+  button = each("Carry on", "Try a new sea")
+  tab = open_title(saved: `{"seed":1,"spells":[4120],"is_over":false}`)
+  tab.click(css("button.primary"))
+  tab.finger_down(css("#sea"), 100.0, 300.0)
+  tap_with(tab, if button == "Carry on" { "Pause" } else { "Sound" }, finger: 2)
+  wait(1500ms)
+  tab.finger_move(button, 10.0, 10.0)
+  tab.finger_up()
+  expect tab.is_visible(button)
 }
