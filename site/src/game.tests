@@ -137,6 +137,62 @@ test "each tick gets the call that was held then" {
   expect tab.stored(:local, "month") == `{"seed":1,"spells":[20,10,5],"is_over":false}`
 }
 
+test "ten quick taps at the gentle pace are ten calls" {
+  set_time_limit(120s)
+  tab = open_title()
+  tab.resize(390, 600)
+  tab.set_frame_rate(20)
+  tab.click("Gentle")
+  tab.click("Begin the month")
+  wait(100ms)
+  for _ in 0..10 {
+    tab.key_down("space")
+    wait(30ms)
+    tab.key_up("space")
+    wait(470ms)
+  }
+
+  tab.click("Pause")
+  expect saved_month(tab).spells == [1, 1, 5, 1, 5, 1, 5, 1, 5, 1, 5, 1, 5, 1, 5, 1, 5, 1, 5, 1, 5]
+}
+
+test "a tap between two ticks is one tick of call, and so are three" {
+  tab = open_game()
+  wait(1s)
+  match each(0..3) {
+    0 => tab.press("space")
+    1 => for _ in 0..3 { tab.tap(css("#sea")) }
+    else => tab.click(css("#sea"))
+  }
+
+  wait(1s)
+  tab.click("Pause")
+  expect saved_month(tab).spells == [20, 1, 19]
+}
+
+test "a held key's repeat isn't a new press, and nor is letting go" {
+  tab = open_game()
+  wait(1s)
+  tab.key_down("space")
+  wait(500ms)
+  tab.key_repeat("space")
+  tab.key_up("space")
+  wait(250ms)
+  tab.click("Pause")
+  expect saved_month(tab).spells == [20, 10, 5]
+}
+
+test "a tap that no tick has taken is forgotten at a pause" {
+  tab = open_game()
+  wait(1s)
+  tab.press("space")
+  tab.click("Pause")
+  tab.click("Carry on")
+  wait(1s)
+  tab.click("Pause")
+  expect saved_month(tab).spells == [40]
+}
+
 test "a slow frame costs no more than half an hour" {
   tab = open_title()
   tab.set_frame_rate(1)
