@@ -63,7 +63,7 @@ fn press(event: KeyEvent) {
   if event.repeat and event.key == " " { event.prevent_default() }
   if game.phase != :playing or event.ctrl or event.meta or event.alt { return }
   match event.key {
-    " " | "ArrowUp" => game.hold(:key(event.key))
+    " " | "ArrowUp" => game.hold(:key(event.key), is_repeat: event.repeat)
     "p" | "P" | "Escape" => if not event.repeat { game.pause() }
     else => return
   }

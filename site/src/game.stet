@@ -34,9 +34,12 @@ pub var progress = 0.0
 
 var holds = Set<Hold>()
 
-// The chart is shown just when the month is over, and no key stays held outside of play.
+// Whether a press has begun since the last tick, even one that's already been let go.
+var has_new_press = false
+
+// The chart is shown just when the month is over, and no hold or press lasts outside of play.
 tested claim (@phase == :finished) == @current.is_over()
-tested claim @phase == :playing or @holds.is_empty()
+tested claim @phase == :playing or (@holds.is_empty() and not @has_new_press)
 
 // Once a month is on the screen, the address never names another sea.
 tested claim @phase == :title
@@ -145,12 +148,15 @@ fn save() { @saved_month.set(recording.record(@current)) }
 fn enter(next: Phase) {
   @phase = next
   @holds = Set<Hold>()
+  @has_new_press = false
 }
 
 pub fn choose_pace(chosen: Pace) { @pace = chosen }
 
-pub fn hold(what: Hold) {
-  if @phase == :playing { @holds.add(what) }
+pub fn hold(what: Hold, is_repeat: Bool = false) {
+  if @phase != :playing { return }
+  @holds.add(what)
+  if not is_repeat { @has_new_press = true }
 }
 
 pub fn release(what: Hold) { @holds.swap_remove(what) }
@@ -192,7 +198,8 @@ fn pass_time(seconds: F64) {
   @progress += seconds * @pace.ticks_per_second
   while @progress >= 1.0 {
     @progress -= 1.0
-    @current.advance(@call)
+    @current.advance(if @has_new_press { :rise } else { @call })
+    @has_new_press = false
     if @phase == :playing and @current.tick() % ticks_per_day == 0 { save() }
   }
 
