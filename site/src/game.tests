@@ -1,3 +1,4 @@
+import json
 import random
 import test_tabs { BrowserTab, css, wait }
 import ./helpers { open_game, open_title, saved_month, text_of }
@@ -356,6 +357,18 @@ test "opening a friend's sea asks before it wipes the saved month" {
   tab.click("Begin a new month")
   tab.click("Replace it")
   expect tab.stored(:local, "month") == `{"seed":42,"spells":[0],"is_over":false}`
+}
+
+test "the title asks even if the save is just what the month behind it has played" {
+  set_time_limit(120s)
+
+  // The first is 20 silent ticks, and the last is all that the title shows as it opens.
+  var played = Month(1)
+  for _ in 0..each(20, 1, 100, 330) { played.advance(advice.obedient_call(played)) }
+  earlier = json.encode(recording.record(played))
+  tab = open_title(saved: earlier)
+  tab.click("Begin a new month")
+  expect tab.is_visible("Replace the saved month?") and tab.stored(:local, "month") == earlier
 }
 
 test "the title asks before it wipes a finished chart" {
