@@ -1,5 +1,5 @@
 // A month at sea: its weather, the swarm, and a record of all that has happened so far.
-import ./calendar { month_ticks }
+import ./calendar { Night, month_ticks, noon_before, ticks_per_day }
 import ./food
 import ./hunger { Belly }
 import ./light { Light, is_bright }
@@ -64,6 +64,8 @@ pub type Month {
   pub readonly sea: Sea,
   // There's one for each tick, from 0 up to now.
   pub readonly soundings: List<Sounding>,
+  // The whole sea as it was at each noon so far, to go back to.
+  noons: List<Sea>,
 }
   claim 1 <= @soundings.size <= month_ticks + 1
   claim @soundings[0].alive == 1_000_000_000 and @soundings[0].caught.all(count => count == 0)
@@ -78,6 +80,15 @@ pub type Month {
     made_at = @soundings.size - 1 - layer
     @sea.signal.heard_at(layer) == if made_at < 0 { :sink } else { @soundings[made_at].call }
   }
+  // Each noon's sea has that tick's shrimp, food and bellies, and the calls that were sinking then.
+  claim @noons.size == (@soundings.size - 1) / 240 + 1
+  claim every day, noon in @noons { @soundings[240 * day].shows(noon) }
+  claim every day, noon in @noons {
+    every layer in 0..layer_count {
+      made_at = 240 * day - layer
+      noon.signal.heard_at(layer) == if made_at < 0 { :sink } else { @soundings[made_at].call }
+    }
+  }
 
 pub fn Month.new(seed: Seed) -> Month {
   claim result.seed == seed
@@ -86,7 +97,14 @@ pub fn Month.new(seed: Seed) -> Month {
 
   start = Sea()
   soundings: List<Sounding> = [sound(start, sea.Events())]
-  Month { seed, sky: Sky.from_seed(seed), patches: patches.from_seed(seed), sea: start, soundings }
+  Month {
+    seed,
+    sky: Sky.from_seed(seed),
+    patches: patches.from_seed(seed),
+    sea: start,
+    soundings,
+    noons: [start],
+  }
 }
 
 pub fn Month.tick(self) -> Int { @soundings.size - 1 }
@@ -144,6 +162,20 @@ pub fn Month.advance(edit self, call: Call) {
   next = @tick() + 1
   events = @sea.advance(call, @sky.light_at(next), patches.bloom_at(@patches, next))
   @soundings.push(sound(@sea, events))
+  if next % ticks_per_day == 0 { @noons.push(@sea) }
+}
+
+// Forgets all that has happened since a night's opening noon.
+pub fn Month.rewind(edit self, night: Night) {
+  require noon_before(night) <= @tick()
+
+  // The soundings settle every part of the sea, by the claims on Month, so that's restored too.
+  claim @soundings == (old @soundings)[..240 * (night - 1) + 1]
+  claim identical(@sky, old @sky) and @patches == old @patches and @seed == old @seed
+
+  @sea = @noons[night - 1]
+  @noons.truncate(night)
+  @soundings.truncate(noon_before(night) + 1)
 }
 
 // The sea after some more calls, each made as `advance` would make it.

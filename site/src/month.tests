@@ -114,3 +114,29 @@ test "the same calls in the same sea end as they always have" {
   month = play(seed, it => by_the_clock(it))
   expect (month.sea.hunted, month.sea.starved) == (hunted, starved)
 }
+
+test "a rewound month is the month as it was at that noon, and goes on as that would have" (
+  seed: Seed,
+  spells: [u8; 12],
+  choice: u8,
+  later: List<Call>,
+) {
+  var month = Month(seed), at_noon: List<Month> = [Month(seed)]
+  for spell, ticks in spells {
+    for _ in 0..ticks {
+      month.advance(if spell % 2 == 0 { :rise } else { :sink })
+      if month.tick() == 240 * at_noon.size { at_noon.push(month) }
+    }
+  }
+
+  night = Int(choice) % at_noon.size + 1
+  var original = copy at_noon[night - 1]
+  month.rewind(night)
+  expect month == original
+  for call in later {
+    month.advance(call)
+    original.advance(call)
+  }
+
+  expect month == original
+}
