@@ -1,6 +1,22 @@
 import json
 import test_tabs { BrowserTab, TestColor, css, open_blank_tab }
+import ./month { Month }
 import ./recording { Recording }
+
+// Sea 1 after some ticks. `rings` is given the tick that each call is made from.
+pub fn played(ticks: Int, rings: fn(Int) -> Bool) -> Month {
+  var month = Month(1)
+  for tick in 0..ticks { month.advance(if rings(tick) { :rise } else { :sink }) }
+  month
+}
+
+// From 16:00 to 02:00.
+pub fn by_the_clock(tick: Int) -> Bool { 40 <= tick % 240 < 140 }
+
+// The bell rings by the clock, but goes on until 06:00 on night 3.
+pub fn slip_on_night_3(ticks: Int) -> Month {
+  played(ticks, tick => by_the_clock(tick) or 620 <= tick < 660)
+}
 
 // An hour of the game is half a second. At four frames a second, each frame is five ticks.
 pub fn open_title(saved: Str = "", address: Str = "/?sea=1") -> BrowserTab {

@@ -1,0 +1,82 @@
+// A month as the player has played it: the try that they're in, and one earlier try.
+import ./calendar { Night, noon_before }
+import ./month { Month }
+import ./signal { Call }
+
+pub type Tries {
+  pub readonly current: Month,
+  pub readonly earlier: Month?,
+  pub readonly retries: Int,
+  // The tick at which each retry and each return landed. It shows that one has happened even if
+  // the tries look as they did before.
+  pub readonly landings: List<Int>,
+}
+  claim @retries >= 0 and (@earlier is none) == (@retries == 0)
+  claim if @earlier is some(kept) { kept.seed == @current.seed }
+
+// A month that has had no retry.
+pub fn Tries.new(take current: Month) -> Tries {
+  claim identical(result.current, current) and result.retries == 0
+
+  Tries { current, earlier: none, retries: 0, landings: [] }
+}
+
+pub fn Tries.advance(edit self, call: Call) {
+  // Play changes only the try that the player is in.
+  claim identical(self, Tries { ..old self, current: @current })
+
+  @current.advance(call)
+}
+
+pub fn Tries.go_back(edit self, night: Night) {
+  require noon_before(night) < @current.tick()
+  claim @retries == old @retries + 1 and @landings == old @landings + [240 * (night - 1)]
+  claim @current.soundings == (old @current).soundings[..240 * (night - 1) + 1]
+  claim @current.seed == old @current.seed
+  claim identical(@current.sky, old @current.sky) and @current.patches == old @current.patches
+
+  // It keeps the try that reached the later tick, then the one with more shrimp, and then the one
+  // that was already kept.
+  spec left = old @current
+  claim identical(@earlier, match old @earlier {
+    some(kept) if kept.tick() > left.tick() => some(kept)
+    some(kept) if kept.tick() == left.tick() and kept.alive() >= left.alive() => some(kept)
+    else => some(left)
+  })
+
+  // Going back never costs the player ground: they can still return to as late a tick as before.
+  claim @earlier is some(kept) and kept.tick() >= left.tick()
+  claim if old @earlier is some(before) { @earlier is some(kept) and kept.tick() >= before.tick() }
+
+  if @earlier is not some(kept) or reach(@current) > reach(kept) { @earlier = @current }
+  @current.rewind(night)
+  @retries += 1
+  @landings.push(@current.tick())
+}
+
+fn reach(played: Month) -> (Int, Int) { (played.tick(), played.alive()) }
+
+pub fn Tries.swap(edit self) {
+  require @earlier is not none
+  claim identical(some(@current), old @earlier) and identical(@earlier, some(old @current))
+  claim @retries == old @retries and @landings == old @landings + [@current.tick()]
+
+  kept = @earlier.take() else panic("there's an earlier try")
+  @earlier = replace(edit @current, kept)
+  @landings.push(@current.tick())
+}
+
+// How many more are alive than at this tick of the earlier try, if that got so far.
+pub fn Tries.lead(self) -> Int? {
+  spec now = @current.soundings.size - 1
+  claim result
+    == if @earlier is some(kept) and now < kept.soundings.size {
+      some(@current.soundings[now].alive - kept.soundings[now].alive)
+    } else {
+      none
+    }
+
+  kept = try @earlier
+  if @current.tick() > kept.tick() { return none }
+  @current.alive() - kept.at(@current.tick()).alive
+}
