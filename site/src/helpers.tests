@@ -6,7 +6,10 @@ import ./recording { Recording }
 // Sea 1 after some ticks. `rings` is given the tick that each call is made from.
 pub fn played(ticks: Int, rings: fn(Int) -> Bool) -> Month {
   var month = Month(1)
-  for tick in 0..ticks { month.advance(if rings(tick) { :rise } else { :sink }) }
+  for tick in 0..ticks {
+    month.advance(if rings(tick) { :rise } else { :sink })
+  }
+
   month
 }
 

@@ -3,12 +3,17 @@ import json { Json }
 import ./calendar { Night, month_ticks }
 import ./month { Month, Seed }
 import ./signal { Call }
+import ./tries { Tries }
 
 type Ticks = Int where 0 <= it <= month_ticks
+type RetryCount = Int where it >= 1
 
 // The spells are silences and calls by turns, beginning with a silence.
-pub data Recording { seed: Seed, spells: List<Ticks>, is_over: Bool }
+pub data Recording { seed: Seed, spells: List<Ticks>, is_over: Bool, retries: Retries? = none }
 pub Recording is Json
+
+// What a month has besides the try that the player is in, once it has had a retry.
+pub data Retries { count: RetryCount, earlier_spells: List<Ticks>, landings: List<Int> }
 
 // The call that's made in each tick of some spells.
 spec fn calls_in(spells: [Ticks]) -> [Call] {
@@ -18,7 +23,7 @@ spec fn calls_in(spells: [Ticks]) -> [Call] {
 }
 
 pub fn record(played: Month) -> Recording {
-  claim result.seed == played.seed and result.is_over == played.is_over()
+  claim result.seed == played.seed and result.is_over == played.is_over() and result.retries is none
   claim calls_in(result.spells) == played.soundings[1..].map(sounding => sounding.call)
 
   var spells: List<Ticks> = [0]
@@ -30,6 +35,29 @@ pub fn record(played: Month) -> Recording {
   }
 
   Recording { seed: played.seed, spells, is_over: played.is_over() }
+}
+
+pub fn record_tries(played: Tries) -> Recording {
+  claim result.seed == played.current.seed and result.is_over == played.current.is_over()
+  claim calls_in(result.spells) == played.current.soundings[1..].map(sounding => sounding.call)
+  claim holds_retries_of(result.retries, played)
+
+  Recording { ..record(played.current), retries: record_retries(played) }
+}
+
+spec fn holds_retries_of(saved: Retries?, played: Tries) -> Bool {
+  retries = saved else return played.retries == 0
+  retries.count == played.retries
+    and retries.landings == played.landings
+    and played.earlier is some(kept)
+    and calls_in(retries.earlier_spells) == kept.soundings[1..].map(sounding => sounding.call)
+}
+
+fn record_retries(played: Tries) -> Retries? {
+  claim holds_retries_of(result, played)
+
+  kept = try played.earlier
+  Retries { count: played.retries, earlier_spells: record(kept).spells, landings: played.landings }
 }
 
 spec fn has_followed(played: Month, calls: [Call]) -> Bool {
@@ -60,7 +88,46 @@ pub fn Recording.replay(self) -> Month {
   played
 }
 
+pub fn Recording.replay_tries(self) -> Tries {
+  claim result.current.seed == @seed and has_followed(result.current, calls_in(@spells))
+  claim if @retries is none { result.retries == 0 }
+  claim if @retries is some(saved) {
+    result.retries == saved.count
+      and result.landings == saved.landings
+      and result.earlier is some(kept)
+      and has_followed(kept, calls_in(saved.earlier_spells))
+  }
+
+  saved = @retries else return Tries(@replay())
+  earlier = Recording { seed: @seed, spells: saved.earlier_spells, is_over: false, retries: none }
+  Tries.retried(@replay(), earlier.replay(), saved.count, saved.landings)
+}
+
 // Whether a month has all that this recorded, so that it can be saved in its place with no loss.
+pub fn Recording.is_part_of(self, known: Tries) -> Bool {
+  // No call is lost.
+  spec calls = calls_in(@spells)
+  claim if result and calls.size > 0 {
+    known.current.seed == @seed
+      and (begins_with(known.current, calls)
+        or (known.earlier is some(kept) and begins_with(kept, calls)))
+  }
+
+  // Nor is a retry, a return or an earlier try, even at tick 0.
+  claim if result and @retries is not none {
+    known.current.seed == @seed
+      and begins_with(known.current, calls)
+      and holds_retries_of(@retries, known)
+  }
+
+  if @retries is none {
+    return @leads_to(known.current) or (known.earlier is some(kept) and @leads_to(kept))
+  }
+
+  @seed == known.current.seed and @retries == record_retries(known) and @leads_to(known.current)
+}
+
+// Whether a try begins with all of this one's calls.
 pub fn Recording.leads_to(self, played: Month) -> Bool {
   spec calls = calls_in(@spells)
   claim if result and calls.size > 0 { played.seed == @seed and begins_with(played, calls) }

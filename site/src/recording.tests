@@ -14,3 +14,64 @@ test "a save leads to every month that goes on from it, and to no other" (
   expect saved.leads_to(after(7, later))
     == (earlier.size <= later.size and later[..earlier.size] == earlier)
 }
+
+type Step = play(call: Call, ticks: u8) | go_back(choice: u8) | swap
+
+// Returns whether it was a retry or a return. One that the page wouldn't offer is skipped.
+fn take_step(edit played: Tries, step: Step) -> Bool {
+  nights = played.current.tick().ceil_div(240)
+  match step {
+    :play(call, ticks) => {
+      for _ in 0..ticks { played.advance(call) }
+      return false
+    }
+    :go_back(choice) if nights > 0 => played.go_back(Int(choice) % nights + 1)
+    :swap if played.earlier is not none => played.swap()
+    else => return false
+  }
+
+  true
+}
+
+test "both tries and the count read back from their JSON" (seed: Seed, steps: [Step; 12]) {
+  var played = Tries(Month(seed))
+  for step in steps { _ = take_step(edit played, step) }
+  expect json.decode<Recording>(json.encode(record_tries(played))).replay_tries() == played
+}
+
+test "a month has its own save as it plays on, but lacks any retry or return made elsewhere" (
+  shared: [Step; 8],
+  elsewhere: [Step; 3],
+  later: List<Call>,
+) {
+  var here = Tries(Month(7))
+  for step in shared { _ = take_step(edit here, step) }
+  var there = copy here, has_landed = false
+  own = record_tries(here)
+  for step in elsewhere {
+    if take_step(edit there, step) { has_landed = true }
+  }
+
+  expect record_tries(there).is_part_of(here) == (there == here)
+  for call in later { here.advance(call) }
+  expect own.is_part_of(here)
+  expect not (has_landed and record_tries(there).is_part_of(here))
+}
+
+test "a retry elsewhere isn't mistaken for this month's own, though it kept the same try" {
+  // The other went back to another night, or to the same night in another sea.
+  (seed, night) = each((7, 1), (8, 2))
+  var here = Tries(after(7, List.filled(300, Call.sink)))
+  var there = Tries(after(seed, List.filled(300, Call.sink)))
+  here.go_back(2)
+  there.go_back(night)
+  expect not record_tries(there).is_part_of(here)
+}
+
+test "a save from before retries has none, and is part of a month that has kept it as a try" {
+  old_save = json.decode<Recording>(`{"seed":7,"spells":[200,100],"is_over":false}`)
+  var played = old_save.replay_tries()
+  expect played == Tries(old_save.replay())
+  played.go_back(1)
+  expect old_save.is_part_of(played)
+}

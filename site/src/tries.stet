@@ -21,6 +21,18 @@ pub fn Tries.new(take current: Month) -> Tries {
   Tries { current, earlier: none, retries: 0, landings: [] }
 }
 
+// A month that has had a retry, as it's read back from a save.
+pub fn Tries.retried(
+  take current: Month,
+  take earlier: Month,
+  retries: Int,
+  take landings: List<Int>,
+) -> Tries {
+  require retries >= 1 and earlier.seed == current.seed
+
+  Tries { current, earlier, retries, landings }
+}
+
 pub fn Tries.advance(edit self, call: Call) {
   // Play changes only the try that the player is in.
   claim identical(self, Tries { ..old self, current: @current })
