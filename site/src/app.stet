@@ -14,8 +14,8 @@ import ./stage { MonthStrip, Stage }
 // it, or once the player has agreed to lose the save.
 claim before game.enter(next) {
   next != :playing
-    or Recording.replay called
-    or Recording.leads_to returned true
+    or Recording.replay_tries called
+    or Recording.is_part_of returned true
     or dialog.confirm(title: "Replace the saved month?") returned true
 }
 

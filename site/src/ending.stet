@@ -14,7 +14,7 @@ pub view Ending() {
   <article class="ending">
     <header>
       // The heading takes the focus, so that a last tap of Space doesn't press a button.
-      <h1 tabindex="-1" autofocus>{logbook.headline(game.current)}</h1>
+      <h1 tabindex="-1" autofocus>{logbook.headline(game.current, game.tries.retries)}</h1>
       <p class="verdict">{logbook.verdict(game.current)}</p>
     </header>
     <div class="summary">
@@ -25,6 +25,12 @@ pub view Ending() {
         </div>
         if game.best > 0 {
           <div><dt>"Most you’ve brought home"</dt><dd id="best">{game.best.with_commas()}</dd></div>
+        }
+        if game.best_with_retries > 0 {
+          <div>
+            <dt>"Most with retries"</dt>
+            <dd id="best-with-retries">{game.best_with_retries.with_commas()}</dd>
+          </div>
         }
       </dl>
       <Actions/>
@@ -88,7 +94,7 @@ fn keep_painted(canvas: HTMLCanvasElement) {
       canvas.width = layout.width * chart_density
       canvas.height = layout.height() * chart_density
       pen.scale(chart_density, chart_density)
-      poster.paint(pen, layout, game.current)
+      poster.paint(pen, layout, game.current, game.tries.retries)
       painted = layout
     }
 

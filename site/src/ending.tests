@@ -1,8 +1,9 @@
 import json
 import test_tabs { BrowserTab, TestColor, css, wait }
-import ./helpers { figure, is_ringing, open_title, text_of }
+import ./helpers { figure, is_ringing, open_title, save_of, text_of }
 import ./month { Month }
 import ./recording
+import ./tries { Tries }
 
 with test_tabs
 
@@ -127,4 +128,51 @@ test "a waxing moon is lit on the right, and a waning moon on the left" {
   (first_quarter, last_quarter) = (7 * 240 + 120, 21 * 240 + 120)
   sides = [first_quarter - 7, first_quarter + 7, last_quarter - 7, last_quarter + 7]
   expect sides.map(tick => chart_color(tab, tick, -17.0).r > 200) == [false, true, true, false]
+}
+
+// The last try is the given one, and each try before it lasted a tick.
+fn after_retries(retries: Int, last: Month) -> Tries {
+  var tries = Tries(Month(1))
+  for _ in 0..retries {
+    tries.advance(:sink)
+    tries.go_back(1)
+  }
+
+  for sounding in last.soundings[1..] { tries.advance(sounding.call) }
+  tries
+}
+
+test "the chart and its picture count the retries, and each kind of month has its own record" {
+  set_time_limit(120s)
+  (retries, words) = each((0, ""), (1, " with 1 retry"), (3, " with 3 retries"))
+  tab = open_title(saved: save_of(after_retries(retries, played_by_the_clock(10))))
+  tab.store(:local, "best", "5")
+  tab.click("See your last chart")
+  expect text_of(tab, "h1") == "343,055,264 came home{words}"
+  expect tab.texts(css(".summary dt"))[2..]
+    == if retries == 0 {
+      ["Most you’ve brought home"]
+    } else {
+      ["Most you’ve brought home", "Most with retries"]
+    }
+
+  expect tab.texts(css(".summary dd"))[2..]
+    == if retries == 0 { ["343,055,264"] } else { ["5", "343,055,264"] }
+
+  // In the picture, "came home" has ended by here.
+  xs = List.filled_by(12, i => 225.0 + F64(i))
+  expect xs.any(x => tab.color_at(css("#chart"), x, 45.0).r > 100) == (retries > 0)
+}
+
+test "the record with retries stands against a worse month, and a scattered swarm sets neither" {
+  set_time_limit(120s)
+  hours = each(10, 0)
+  tab = open_title(saved: save_of(after_retries(1, played_by_the_clock(hours))))
+  if hours > 0 {
+    tab.store(:local, "best_with_retries", "343055265", is_heard: false)
+  }
+
+  tab.click("See your last chart")
+  expect tab.stored(:local, "best") is none and tab.count(css("#best")) == 0
+  expect text_of(tab, "#best-with-retries") == if hours > 0 { "343,055,265" } else { "" }
 }

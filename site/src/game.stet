@@ -8,6 +8,7 @@ import ./calendar { ticks_per_day }
 import ./month { Month, Seed }
 import ./recording { Recording }
 import ./signal { Call }
+import ./tries { Tries }
 
 pub type Phase = title | playing | paused | finished
 
@@ -27,7 +28,8 @@ pub var phase = Phase.title
 pub var pace = Pace.steady
 
 // Behind the title, this is a month that plays itself.
-pub var current = demonstration()
+pub var tries = demonstration()
+pub live current = @tries.current
 
 // How much of the next tick has passed.
 pub var progress = 0.0
@@ -52,6 +54,9 @@ pub live saved = @saved_month.found
 live saved_best = storage.slot("best", 0)
 pub live best = @saved_best.value
 
+live saved_best_with_retries = storage.slot("best_with_retries", 0)
+pub live best_with_retries = @saved_best_with_retries.value
+
 pub live call: Call = if @phase == :title {
   advice.obedient_call(@current)
 } else if @holds.is_empty() {
@@ -61,10 +66,10 @@ pub live call: Call = if @phase == :title {
 }
 
 // It begins part of the way through a night, so that there's a trail to see at once.
-fn demonstration() -> Month {
+fn demonstration() -> Tries {
   var shown = Month(1)
   for _ in 0..330 { shown.advance(advice.obedient_call(shown)) }
-  shown
+  Tries(shown)
 }
 
 pub fn random_seed() -> Seed { 1 + Random.below(month.last_seed) }
@@ -79,29 +84,29 @@ pub action start(seed: Seed) {
   skip if running
 
   // The month that's on the screen has been given up already, but the title shows none.
-  fresh = Month(seed)
-  if not await may_replace_save(if @phase == :title { fresh } else { @current }) { return }
+  fresh = Tries(Month(seed))
+  if not await may_replace_save(if @phase == :title { fresh } else { @tries }) { return }
   take_up(fresh)
   save()
 }
 
 pub fn carry_on() {
   @saved_month.read_again()
-  if @saved is some(latest) { take_up(latest.replay()) }
+  if @saved is some(latest) { take_up(latest.replay_tries()) }
 }
 
 pub action resume() {
   skip if running
 
-  if await may_replace_save(@current) { play() }
+  if await may_replace_save(@tries) { play() }
 }
 
 // Asks the player, unless all that's saved is part of `known`.
-fn may_replace_save(known: Month) -> Bool {
+fn may_replace_save(known: Tries) -> Bool {
   // A tab that was frozen in the background hasn't heard of what the others have saved.
   @saved_month.read_again()
   latest = @saved_month.value
-  if latest.leads_to(known) { return true }
+  if latest.is_part_of(known) { return true }
 
   detail = if latest.is_over {
     "Your last chart will be lost."
@@ -117,8 +122,8 @@ fn may_replace_save(known: Month) -> Bool {
   )
 }
 
-fn take_up(take chosen: Month) {
-  @current = chosen
+fn take_up(take chosen: Tries) {
+  @tries = chosen
   @progress = 0.0
   if @current.is_over() { finish() } else { play() }
 }
@@ -137,12 +142,14 @@ pub fn pause() {
 fn finish() {
   enter(:finished)
   save()
-  if @current.has_scattered() { return }
-  alive = @current.alive()
-  @saved_best.change(most => most = max(most, alive))
+  match @tries.score() {
+    some(:without_retries(alive)) => @saved_best.change(most => most = max(most, alive))
+    some(:with_retries(alive)) => @saved_best_with_retries.change(most => most = max(most, alive))
+    none => {}
+  }
 }
 
-fn save() { @saved_month.set(recording.record(@current)) }
+fn save() { @saved_month.set(recording.record_tries(@tries)) }
 
 // A release may go unheard once the sea is covered or gone, so no hold outlasts a phase.
 fn enter(next: Phase) {
@@ -198,11 +205,11 @@ fn pass_time(seconds: F64) {
   @progress += seconds * @pace.ticks_per_second
   while @progress >= 1.0 {
     @progress -= 1.0
-    @current.advance(if @has_new_press { :rise } else { @call })
+    @tries.advance(if @has_new_press { :rise } else { @call })
     @has_new_press = false
     if @phase == :playing and @current.tick() % ticks_per_day == 0 { save() }
   }
 
   if not @current.is_over() { return }
-  if @phase == :title { @current = demonstration() } else { finish() }
+  if @phase == :title { @tries = demonstration() } else { finish() }
 }

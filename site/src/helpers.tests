@@ -2,6 +2,7 @@ import json
 import test_tabs { BrowserTab, TestColor, css, open_blank_tab }
 import ./month { Month }
 import ./recording { Recording }
+import ./tries { Tries }
 
 // Sea 1 after some ticks. `rings` is given the tick that each call is made from.
 pub fn played(ticks: Int, rings: fn(Int) -> Bool) -> Month {
@@ -20,6 +21,8 @@ pub fn by_the_clock(tick: Int) -> Bool { 40 <= tick % 240 < 140 }
 pub fn slip_on_night_3(ticks: Int) -> Month {
   played(ticks, tick => by_the_clock(tick) or 620 <= tick < 660)
 }
+
+pub fn save_of(tries: Tries) -> Text { json.encode(recording.record_tries(tries)) }
 
 // An hour of the game is half a second. At four frames a second, each frame is five ticks.
 pub fn open_title(saved: Str = "", address: Str = "/?sea=1") -> BrowserTab {

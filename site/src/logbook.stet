@@ -45,9 +45,14 @@ fn entry(month: Month, night: Night) -> Entry {
   }
 }
 
-pub fn headline(month: Month) -> Text {
-  if month.has_scattered() { return "The swarm scattered on night {nights_played(month)}" }
-  "{month.alive().with_commas()} came home"
+pub fn headline(month: Month, retries: Int) -> Text {
+  outcome = if month.has_scattered() {
+    "The swarm scattered on night {nights_played(month)}"
+  } else {
+    "{month.alive().with_commas()} came home"
+  }
+
+  if retries == 0 { outcome } else { "{outcome} with {retries.with_noun("retry", "retries")}" }
 }
 
 pub fn verdict(month: Month) -> Text {

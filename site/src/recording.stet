@@ -128,7 +128,7 @@ pub fn Recording.is_part_of(self, known: Tries) -> Bool {
 }
 
 // Whether a try begins with all of this one's calls.
-pub fn Recording.leads_to(self, played: Month) -> Bool {
+fn Recording.leads_to(self, played: Month) -> Bool {
   spec calls = calls_in(@spells)
   claim if result and calls.size > 0 { played.seed == @seed and begins_with(played, calls) }
 

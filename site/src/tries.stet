@@ -14,6 +14,9 @@ pub type Tries {
   claim @retries >= 0 and (@earlier is none) == (@retries == 0)
   claim if @earlier is some(kept) { kept.seed == @current.seed }
 
+// How many came home, and which record that counts toward.
+pub type Score = without_retries(Int) | with_retries(Int)
+
 // A month that has had no retry.
 pub fn Tries.new(take current: Month) -> Tries {
   claim identical(result.current, current) and result.retries == 0
@@ -91,4 +94,14 @@ pub fn Tries.lead(self) -> Int? {
   kept = try @earlier
   if @current.tick() > kept.tick() { return none }
   @current.alive() - kept.at(@current.tick()).alive
+}
+
+pub fn Tries.score(self) -> Score? {
+  spec alive = @current.sea.swarm.counts.sum()
+  claim (result is not none) == (@current.soundings.size > 28 * 240 and alive >= 10_000_000)
+  claim if result is some(:without_retries(count)) { @retries == 0 and count == alive }
+  claim if result is some(:with_retries(count)) { @retries > 0 and count == alive }
+
+  if not @current.is_over() or @current.has_scattered() { return none }
+  if @retries == 0 { :without_retries(@current.alive()) } else { :with_retries(@current.alive()) }
 }

@@ -27,7 +27,7 @@ fn Layout.row_count(self) -> Int { night_count / @nights_per_row }
 
 pub fn Layout.height(self) -> F64 { heading_height + F64(@row_count()) * row_height }
 
-pub fn paint(pen: Pen, layout: Layout, month: Month) {
+pub fn paint(pen: Pen, layout: Layout, month: Month, retries: Int) {
   pen.fill_style = abyss.css()
   pen.fill_rect(0, 0, layout.width, layout.height())
   brush.label(
@@ -38,7 +38,7 @@ pub fn paint(pen: Pen, layout: Layout, month: Month) {
     pale,
     size: 15.0,
   )
-  brush.label(pen, logbook.headline(month), left_margin, 45.0, brush.called, size: 13.0)
+  brush.label(pen, logbook.headline(month, retries), left_margin, 45.0, brush.called, size: 13.0)
 
   entries = logbook.entries(month)
   for row in 0..layout.row_count() {
