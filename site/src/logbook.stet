@@ -1,6 +1,6 @@
 // Sums up a month, night by night and as a whole.
 import fields
-import ./calendar { Night, night_of, noon_before }
+import ./calendar { Night, night_of, noon_before, ticks_per_hour }
 import ./hunger
 import ./month { Month }
 import ./sky
@@ -43,6 +43,54 @@ fn entry(month: Month, night: Night) -> Entry {
     alive: last.alive,
     bellies: hunger.percent_full(last.belly),
   }
+}
+
+// A night that can be tried again. The shrimp and the bellies are those of its opening noon.
+pub data Offer { key night: Night, moon: Text, alive: Int, bellies: Int, lost: Int }
+
+pub fn offers(month: Month) -> List<Offer> {
+  // There's one for each night that has had a tick.
+  claim result.size == month.tick().ceil_div(240)
+  claim every i, offered in result {
+    (first, last) = (month.soundings[240 * i], month.soundings[min(240 * i + 240, month.tick())])
+    offered.night == i + 1
+      and offered.alive == first.alive
+      and offered.bellies == first.belly * 100 / hunger.full_belly
+      and offered.lost == first.alive - last.alive
+  }
+
+  if month.tick() == 0 { return [] }
+  List.filled_by(nights_played(month), i => offer(month, i + 1))
+}
+
+fn offer(month: Month, night: Night) -> Offer {
+  (opening, row) = (month.at(noon_before(night)), entry(month, night))
+  bellies = hunger.percent_full(opening.belly)
+  Offer { night, moon: row.moon, alive: opening.alive, bellies, lost: row.hunted + row.starved }
+}
+
+spec fn lost_on(month: Month, night: Int) -> Int {
+  month.at(240 * night - 240).alive - month.at(min(240 * night, month.tick())).alive
+}
+
+pub fn suggested_night(month: Month) -> Night {
+  require month.tick() > 0
+
+  // It's one that's offered.
+  claim 240 * (result - 1) < month.tick()
+
+  // In a pause it's the night of six hours ago, and on the chart the first of those that lost most.
+  claim if not month.is_over() { result == max(month.tick() - 60, 0) / 240 + 1 }
+  claim if month.is_over() {
+    every night in 1..=month.tick().ceil_div(240) {
+      lost_on(month, night) < lost_on(month, result)
+        or (lost_on(month, night) == lost_on(month, result) and night >= result)
+    }
+  }
+
+  if not month.is_over() { return night_of(month.tick() - 6 * ticks_per_hour) }
+  worst = offers(month).min_by(it => (-it.lost, it.night)) else panic("a night has had a tick")
+  worst.night
 }
 
 pub fn headline(month: Month, retries: Int) -> Text {

@@ -1,3 +1,5 @@
+import ./helpers { by_the_clock, slip_on_night_3 }
+
 fn played(ticks: Int, calls_until: Int) -> Month {
   var month = Month(1)
   for tick in 0..ticks {
@@ -55,4 +57,43 @@ test "the verdict's praise falls at 900, 700, 400 and 10 million" {
 
     expect verdict(month).starts_with(opening)
   }
+}
+
+test "a pause offers each night that has had a tick, and suggests the night of six hours ago" {
+  (tick, offered, suggested) =
+    each((1, 1, 1), (59, 1, 1), (720, 3, 3), (721, 4, 3), (779, 4, 3), (780, 4, 4))
+  month = slip_on_night_3(tick)
+  expect offers(month).map(it => Int(it.night)) == List.filled_by(offered, i => i + 1)
+  expect suggested_night(month) == suggested
+}
+
+expect offers(Month(1)).is_empty()
+
+test "a chart suggests the night that lost most" {
+  (rings, offered, worst) = each(
+    (
+      true,
+      28,
+      Offer {
+        night: 14,
+        moon: "Waxing gibbous",
+        alive: 693_076_123,
+        bellies: 23,
+        lost: 125_378_550,
+      },
+    ),
+    (
+      false,
+      18,
+      Offer {
+        night: 2,
+        moon: "Waxing crescent",
+        alive: 997_510_863,
+        bellies: 16,
+        lost: 203_830_329,
+      },
+    ),
+  )
+  month = helpers.played(6720, tick => rings and by_the_clock(tick))
+  expect offers(month).size == offered and offers(month)[suggested_night(month) - 1] == worst
 }
