@@ -5,6 +5,7 @@ import ./game
 import ./logbook
 import ./night_table { NightTable }
 import ./paint/poster { Layout }
+import ./retry { RetryButton }
 
 // The chart has this many pixels for each of its layout's, so that a saved copy is sharp.
 const chart_density = 2.5
@@ -67,6 +68,7 @@ view Actions() {
     <button disabled={@is_too_soon} on.click={game.start(game.current.seed)}>
       "Play this sea again"
     </button>
+    <RetryButton is_too_soon={@is_too_soon}/>
     <button disabled={@is_too_soon} on.click={await save_chart()}>
       <Icon name={icons.download}/>"Save the chart"
     </button>

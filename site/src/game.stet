@@ -4,7 +4,7 @@ import router
 import storage
 import widgets/dialog
 import ./advice
-import ./calendar { ticks_per_day }
+import ./calendar { Night, ticks_per_day }
 import ./month { Month, Seed }
 import ./recording { Recording }
 import ./signal { Call }
@@ -30,6 +30,9 @@ pub var pace = Pace.steady
 // Behind the title, this is a month that plays itself.
 pub var tries = demonstration()
 pub live current = @tries.current
+
+// This changes at each retry and each return, when whatever was painted of the old try is stale.
+pub live landing_count = @tries.landings.size
 
 // How much of the next tick has passed.
 pub var progress = 0.0
@@ -99,6 +102,16 @@ pub action resume() {
   skip if running
 
   if await may_replace_save(@tries) { play() }
+}
+
+pub action go_back(night: Night) {
+  skip if running
+
+  if not await may_replace_save(@tries) { return }
+  @tries.go_back(night)
+  @progress = 0.0
+  play()
+  save()
 }
 
 // Asks the player, unless all that's saved is part of `known`.

@@ -1,5 +1,5 @@
 import json
-import test_tabs { BrowserTab, TestColor, css, open_blank_tab }
+import test_tabs { BrowserTab, TestColor, css, open_blank_tab, wait }
 import ./month { Month }
 import ./recording { Recording }
 import ./tries { Tries }
@@ -38,6 +38,21 @@ pub fn open_game() -> BrowserTab {
   tab = open_title()
   tab.click("Begin the month")
   tab
+}
+
+// A small window is quicker to paint. The page's clock stands still until the test waits.
+pub fn carry_on_from(tries: Tries) -> BrowserTab {
+  tab = open_title(saved: save_of(tries))
+  tab.resize(390, 700)
+  tab.click(css("button.primary"))
+  if tries.current.is_over() { wait(1s) } else { tab.click("Pause") }
+  tab
+}
+
+pub fn go_back(tab: BrowserTab, night: Int) {
+  tab.click("Try a night again")
+  tab.type("Night", "Night {night}")
+  tab.click("Go back to night {night}")
 }
 
 pub fn tap_with(tab: BrowserTab, button: Str, finger: Int) {

@@ -1,6 +1,7 @@
 // The title card and the pause menu.
 import widgets/dialog
 import ./game { Pace }
+import ./retry { RetryButton }
 
 pub view Title() {
   <section class="title">
@@ -33,14 +34,15 @@ pub view PauseMenu() {
       <PaceChoice/>
       <div class="row">
         <button class="primary" autofocus on.click={game.resume()}>"Carry on"</button>
+        <RetryButton/>
         <button on.click={start_over()}>"Start over"</button>
       </div>
     </div>
   </dialog.Dialog>
 }
 
-// A key that was held as the pause began goes on repeating, and would end it.
-fn ignore_if_held(event: KeyEvent) {
+// A key that was held as a menu opened goes on repeating, and would close it.
+pub fn ignore_if_held(event: KeyEvent) {
   if event.repeat and event.key is " " | "Enter" | "Escape" { event.prevent_default() }
 }
 

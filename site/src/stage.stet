@@ -45,7 +45,7 @@ pub view MonthStrip() {
 
 // The whole month is too slow to paint in every frame, so this paints only the nights that change.
 fn animate_strip(canvas: HTMLCanvasElement) {
-  var painted_tick = 0, painted_size = (0, 0)
+  var painted_tick = 0, painted_size = (0, 0), painted_landing = 0
   loop {
     _ = await Window.next_frame()
 
@@ -54,7 +54,7 @@ fn animate_strip(canvas: HTMLCanvasElement) {
     pen = brush.fitted_pen(canvas) else continue
     tick = game.current.tick()
     size = (canvas.width, canvas.height)
-    is_stale = size != painted_size or tick < painted_tick
+    is_stale = size != painted_size or tick < painted_tick or game.landing_count != painted_landing
     if not is_stale and tick < painted_tick + ticks_per_hour { continue }
 
     (first, last) = if is_stale {
@@ -68,6 +68,6 @@ fn animate_strip(canvas: HTMLCanvasElement) {
       overview.paint_strip_night(pen, width, height, game.current, night)
     }
 
-    (painted_tick, painted_size) = (tick, size)
+    (painted_tick, painted_size, painted_landing) = (tick, size, game.landing_count)
   }
 }

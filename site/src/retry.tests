@@ -1,0 +1,119 @@
+import test_tabs { BrowserTab, css, wait }
+import ./helpers {
+  by_the_clock, carry_on_from, go_back, is_ringing, open_game, played, save_of, saved_month,
+  slip_on_night_3, tap_with, text_of,
+}
+import ./tries { Tries }
+
+with test_tabs
+
+fn nights(count: Int) -> List<Text> { List.filled_by(count, i => "Night {i + 1}") }
+
+test "a pause offers the nights so far, and no way of canceling changes anything" {
+  set_time_limit(120s)
+  tries = Tries(slip_on_night_3(730))
+  tab = carry_on_from(tries)
+  expect text_of(tab, "#alive") == "999,103,771"
+  for way in 0..3 {
+    tab.click("Try a night again")
+    expect tab.texts(css("option")) == nights(4) and tab.value("Night") == "3"
+    expect text_of(tab, "#offer dd") == "Waxing crescent|1,000,000,000|50%|896,229"
+    tab.click("Next night")
+    expect tab.texts(css("#offer dd"))[1] == "999,103,771" and tab.is_disabled("Next night")
+    match way {
+      0 => tab.click("Cancel")
+      1 => tab.press("escape")
+      else => {
+        tab.point_at(css(".night-choice"), 100.0, -10.0)
+        tab.pointer_down()
+        tab.pointer_up()
+      }
+    }
+
+    wait(500ms)
+    expect tab.count(css("dialog")) == 1 and tab.is_visible("Paused")
+    expect tab.is_focused("Try a night again") and tab.stored(:local, "month") == save_of(tries)
+  }
+}
+
+test "a night is offered from its first tick, and suggested six hours later" {
+  set_time_limit(120s)
+  (tick, offered, suggested) = each((720, 3, 3), (779, 4, 3), (780, 4, 4))
+  tab = carry_on_from(Tries(slip_on_night_3(tick)))
+  tab.click("Try a night again")
+  expect tab.texts(css("option")) == nights(offered) and tab.value("Night") == "{suggested}"
+}
+
+test "there's no night to try again until a tick has passed" {
+  tab = open_game()
+  tab.click("Pause")
+  expect tab.is_disabled("Try a night again")
+  tab.click("Carry on")
+  wait(250ms)
+  tab.click("Pause")
+  tab.click("Try a night again")
+  expect tab.is_disabled("Previous night") and tab.is_disabled("Next night")
+  tab.click("Go back to night 1")
+  expect saved_month(tab).retries?.count == 1
+  tab.click("Pause")
+  expect tab.is_disabled("Try a night again")
+}
+
+test "a chart, scattered or not, suggests the night that lost most" {
+  set_time_limit(120s)
+  (rings, offered, night, figures) = each(
+    (true, 28, 14, "Waxing gibbous|693,076,123|23%|125,378,550"),
+    (false, 18, 2, "Waxing crescent|997,510,863|16%|203,830,329"),
+  )
+  tab = carry_on_from(Tries(played(6720, tick => rings and by_the_clock(tick))))
+  tab.click("Try a night again")
+  expect tab.texts(css("option")) == nights(offered) and text_of(tab, "#offer dd") == figures
+  tab.click("Go back to night {night}")
+  expect text_of(tab, "#night") == "Night {night} of 28" and tab.is_focused(css("#sea"))
+  expect text_of(tab, "#alive") == figures.split('|').list()[1]
+}
+
+test "going back saves at once, and plays on from noon with no press held or waiting" {
+  set_time_limit(120s)
+  var tries = Tries(slip_on_night_3(730))
+  tab = carry_on_from(tries)
+  tab.click("Carry on")
+  tab.key_down("up")
+  tab.click("Pause")
+  go_back(tab, 3)
+  tries.go_back(3)
+  expect tab.stored(:local, "month") == save_of(tries) and tab.count(css("dialog")) == 0
+  expect text_of(tab, ".gauges dd") == "1,000,000,000|12:00 · Waxing crescent|50%|0|0"
+
+  wait(500ms)
+  tab.click("Pause")
+  expect saved_month(tab).spells == [40, 100, 140, 100, 110]
+}
+
+test "a night can be chosen with the keys alone, and a held key doesn't choose for the player" {
+  set_time_limit(120s)
+  tab = carry_on_from(Tries(slip_on_night_3(730)))
+  tab.press("tab")
+  tab.key_down("enter")
+  tab.key_repeat("enter")
+  tab.key_up("enter")
+  expect tab.is_focused("Night")
+  for key in ["up", "tab", "tab", "enter"] { tab.press(key) }
+  expect text_of(tab, "#night") == "Night 2 of 28" and not is_ringing(tab)
+  tab.key_down("space")
+  expect is_ringing(tab)
+}
+
+test "a night can be chosen by touch, even while a thumb rests on the sea" {
+  set_time_limit(120s)
+  has_thumb = each(false, true)
+  tab = carry_on_from(Tries(slip_on_night_3(730)))
+  tab.tap("Carry on")
+  if has_thumb { tab.finger_down(css("#sea"), 100.0, 300.0) }
+  for button in ["Pause", "Try a night again", "Previous night", "Go back to night 2"] {
+    if has_thumb { tap_with(tab, button, finger: 2) } else { tab.tap(button) }
+  }
+
+  expect text_of(tab, "#night") == "Night 2 of 28" and not is_ringing(tab)
+  expect saved_month(tab).retries?.count == 1
+}
