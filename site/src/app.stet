@@ -5,7 +5,7 @@ import ./bell { SoundButton }
 import ./ending { Ending }
 import ./fingers
 import ./game
-import ./gauges { Counsel, Gauges }
+import ./gauges { Counsel, Gauges, Lead }
 import ./menus { PauseMenu, Title }
 import ./recording { Recording }
 import ./stage { MonthStrip, Stage }
@@ -48,6 +48,7 @@ view Game() {
     }
     <div class="stage">
       <Stage/>
+      <Lead/>
       if not @has_begun { <Title/> }
     </div>
     if @has_begun {

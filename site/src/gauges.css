@@ -28,6 +28,32 @@ dd { margin: 0; line-height: 2.1rem; white-space: nowrap }
 
 .bar span { display: block; height: 100%; background: var(--fill) }
 
+.lead-gauge {
+  position: absolute;
+  top: 0.4rem;
+  left: 0.75rem;
+  margin: 0;
+  padding: 0.25rem 0.5rem 0.1rem;
+  border-radius: 0.5rem;
+  background: rgb(3 8 20 / 0.8);
+  font-variant-numeric: tabular-nums;
+  pointer-events: none;
+}
+
+/* A piece of the line that's drawn across the sea, as its key. */
+.lead-gauge dt::after {
+  content: "";
+  display: inline-block;
+  width: 1.5rem;
+  margin-left: 0.5rem;
+  border-top: 2px solid #f496e1;
+  vertical-align: middle;
+}
+
+.lead-gauge dd { line-height: 1.5rem }
+.ahead { color: var(--plankton) }
+.behind { color: var(--blood) }
+
 #advice {
   display: grid;
   place-items: center;
@@ -40,6 +66,7 @@ dd { margin: 0; line-height: 2.1rem; white-space: nowrap }
 
 @media (max-width: 62rem) {
   .gauges { gap: 0.25rem 0.5rem; font-size: 0.8rem }
+  .lead-gauge { left: 0.25rem; font-size: 0.8rem }
   dd { line-height: 1.5rem }
   .alive, .bellies { width: 8rem }
   .alive dd { font-size: 1.3rem }

@@ -36,6 +36,22 @@ pub view Gauges() {
   </dl>
 }
 
+// This lies over the sky, so that the sea doesn't change size as it comes and goes.
+pub view Lead() {
+  lead = game.tries.lead() else return
+
+  <dl class="lead-gauge">
+    <dt>"Against the earlier try"</dt>
+    <dd id="lead" class.ahead={lead > 0} class.behind={lead < 0}>
+      if lead == 0 {
+        "Level"
+      } else {
+        "{lead.abs().with_commas()} {if lead > 0 { "ahead" } else { "behind" }}"
+      }
+    </dd>
+  </dl>
+}
+
 pub view Counsel() {
   live latest = advice.advise(game.current, game.call)
 

@@ -55,6 +55,19 @@ pub fn go_back(tab: BrowserTab, night: Int) {
   tab.click("Go back to night {night}")
 }
 
+// Plays from one tick to another, in frames of five ticks.
+pub fn ring(tab: BrowserTab, from: Int, to: Int, rings: fn(Int) -> Bool) {
+  var is_down = false
+  for tick in from..to by 5 {
+    if rings(tick) and not is_down { tab.key_down("space") }
+    if is_down and not rings(tick) { tab.key_up("space") }
+    is_down = rings(tick)
+    wait(250ms)
+  }
+
+  if is_down { tab.key_up("space") }
+}
+
 pub fn tap_with(tab: BrowserTab, button: Str, finger: Int) {
   tab.finger_down(button, 10.0, 10.0, finger: finger)
   tab.finger_up(finger: finger)

@@ -1,8 +1,9 @@
-import test_tabs { BrowserTab, css, wait }
+import test_tabs { BrowserTab, becomes_true, css, wait }
 import ./helpers {
-  by_the_clock, carry_on_from, go_back, is_ringing, open_game, played, save_of, saved_month,
-  slip_on_night_3, tap_with, text_of,
+  by_the_clock, carry_on_from, go_back, is_ringing, open_game, played, ring, save_of, saved_month,
+  sea_color, slip_on_night_3, tap_with, text_of,
 }
+import ./threads
 import ./tries { Tries }
 
 with test_tabs
@@ -116,4 +117,96 @@ test "a night can be chosen by touch, even while a thumb rests on the sea" {
 
   expect text_of(tab, "#night") == "Night 2 of 28" and not is_ringing(tab)
   expect saved_month(tab).retries?.count == 1
+}
+
+test "the gauge compares the living at the same tick, until the earlier try's last" {
+  set_time_limit(120s)
+  tab = carry_on_from(Tries(slip_on_night_3(730)))
+  expect text_of(tab, "#lead") == ""
+  go_back(tab, 3)
+  expect text_of(tab, "#lead") == "Level"
+  ring(tab, 480, 700, tick => by_the_clock(tick))
+  expect text_of(tab, "#lead") == "688,873 ahead"
+  wait(1500ms)
+  expect text_of(tab, "#lead") == "896,229 ahead"
+
+  sea = tab.bounding_box(css("#sea"))
+  tab.set_frame_rate(16)
+  expect becomes_true(1s, () => text_of(tab, "#lead") == "")
+  expect tab.bounding_box(css("#sea")) == sea
+  tab.click("Pause")
+  expect saved_month(tab).replay().tick() == 731
+}
+
+test "a call that was sinking at noon is still sinking after going back" {
+  set_time_limit(120s)
+  tab = carry_on_from(Tries(played(300, tick => 40 <= tick < 140 or 200 <= tick < 260)))
+  expect text_of(tab, "#alive") == "902,113,356"
+  go_back(tab, 2)
+  expect text_of(tab, "#alive") == "999,673,249"
+  wait(3s)
+  expect text_of(tab, "#alive") == "965,098,897" and text_of(tab, "#lead") == "62,985,541 ahead"
+}
+
+test "a silent night 14 is ahead at its end, and behind a night later" {
+  set_time_limit(120s)
+  tab = carry_on_from(Tries(played(6720, tick => by_the_clock(tick))))
+  go_back(tab, 14)
+  wait(12s)
+  expect text_of(tab, "#lead") == "14,123,587 ahead"
+  ring(tab, 3360, 3600, tick => by_the_clock(tick))
+  expect text_of(tab, "#lead") == "57,202,344 behind"
+}
+
+// Whether the earlier try's line passes within a few meters of a point. The gold of the dots has
+// more green than blue, and the blue has more green than red.
+fn has_line_at(tab: BrowserTab, hours: F64, meters: F64) -> Bool {
+  colors = List.filled_by(7, i => sea_color(tab, hours, meters + 0.5 * F64(i - 3)))
+  colors.any(color => color.r > color.g + 15 and color.b > color.g + 15)
+}
+
+test "an unbroken line follows the earlier swarm's middle, behind and ahead, to its last tick" {
+  set_time_limit(120s)
+  earlier = played(125, tick => by_the_clock(tick))
+  tab = carry_on_from(Tries(earlier))
+  tab.resize(1280, 800)
+  go_back(tab, 1)
+  wait(4500ms)
+
+  // It's now tick 90, and this swarm has stayed in the deep.
+  for tick in [75, 110, 111, 112, 113, 124] {
+    meters = threads.depths(earlier.at(tick).counts, 1)[0]
+    expect (tick, has_line_at(tab, F64(tick - 90) / 10.0, meters)) == (tick, true)
+  }
+
+  expect not has_line_at(tab, 3.7, threads.depths(earlier.at(125).counts, 1)[0])
+}
+
+test "a retried month comes home to its own record, and the next month starts with no retry" {
+  set_time_limit(120s)
+  (is_silent, lead, home) =
+    each((false, "Level", "343,055,264"), (true, "37,488,426 behind", "305,566,838"))
+  var tries = Tries(played(6720, tick => by_the_clock(tick)))
+  tab = carry_on_from(tries)
+  expect text_of(tab, "#best") == "343,055,264" and text_of(tab, "#best-with-retries") == ""
+
+  // The nights in between are played in the save, which is quicker than the page.
+  tries.go_back(14)
+  for tick in 3120..6715 {
+    tries.advance(
+      if by_the_clock(tick) and not (is_silent and tick < 3360) { :rise } else { :sink }
+    )
+  }
+
+  tab.store(:local, "month", save_of(tries))
+  tab.reload()
+  tab.click("Carry on from night 28")
+  expect text_of(tab, "#lead") == lead
+  wait(1250ms)
+  expect text_of(tab, "h1") == "{home} came home with 1 retry"
+  expect text_of(tab, "#best") == "343,055,264" and text_of(tab, "#best-with-retries") == home
+
+  tab.click("Play this sea again")
+  expect tab.stored(:local, "month") == `{"seed":1,"spells":[0],"is_over":false}`
+  expect text_of(tab, "#lead") == ""
 }

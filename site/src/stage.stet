@@ -30,7 +30,7 @@ fn animate(canvas: HTMLCanvasElement) {
     if game.phase == :paused and painted_size == (width, height) { continue }
     pen = brush.fitted_pen(canvas) else continue
     painted_size = (width, height)
-    scene.paint(pen, width, height, game.current, game.call, game.progress)
+    scene.paint(pen, width, height, game.tries, game.call, game.progress)
   }
 }
 

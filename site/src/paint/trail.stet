@@ -11,6 +11,9 @@ const thread_color = Color { red: 190, green: 205, blue: 200 }
 const called_glow = Color { red: 255, green: 140, blue: 24 }
 const resting_glow = Color { red: 16, green: 140, blue: 255 }
 
+// Nothing else in the sea is pink.
+const earlier_color = Color { red: 244, green: 150, blue: 225, opacity: 0.5 }
+
 // `step` is how many ticks lie between the samples.
 pub fn paint(pen: Pen, plot: Plot, month: Month, step: Int) {
   ticks = plot.ticks(step).filter(tick => tick <= month.tick())
@@ -31,6 +34,17 @@ pub fn paint_halo(pen: Pen, plot: Plot, month: Month, step: Int) {
   pen.filter = "blur({plot.sea_height() / 9.0}px)"
   brush.wash(pen, plot, ticks, (i, layer) => glow(month, ticks[i], layer))
   pen.restore()
+}
+
+// An unbroken line follows the middle of an earlier try's swarm, from its first tick to its last.
+pub fn paint_middle(pen: Pen, plot: Plot, earlier: Month) {
+  pen.begin_path()
+  for tick in plot.ticks(1).filter(tick => 0 <= tick <= earlier.tick()) {
+    meters = threads.depths(earlier.at(tick).counts, 1).first() else break
+    pen.line_to(plot.x(F64(tick)), plot.y(meters))
+  }
+
+  brush.stroke(pen, earlier_color, 1.5)
 }
 
 // The swarm glows gold where it has heard the call, and blue where it hasn't.
