@@ -9,6 +9,7 @@ import ./gauges { Counsel, Gauges, Lead }
 import ./menus { PauseMenu, Title }
 import ./recording { Recording }
 import ./stage { MonthStrip, Stage }
+import ./tries { Tries }
 
 // Play saves as it goes. So it begins only from the save, from a month that has all of the save in
 // it, or once the player has agreed to lose the save.
@@ -19,6 +20,17 @@ claim before game.enter(next) {
     or dialog.confirm(title: "Replace the saved month?") returned true
 }
 
+// Going back and returning save at once, so the same goes for them.
+claim before Tries.go_back(_, _) {
+  Recording.is_part_of returned true
+    or dialog.confirm(title: "Replace the saved month?") returned true
+}
+
+claim before Tries.swap(_) {
+  Recording.is_part_of returned true
+    or dialog.confirm(title: "Replace the saved month?") returned true
+}
+
 view Page() {
   <main
     class="dark"
@@ -26,7 +38,7 @@ view Page() {
     on.keydown={press(event)}
     on.keyup={game.release(:key(event.key))}
   >
-    if game.phase == :finished { <Ending/> } else { <Game/> }
+    if game.phase == :finished { <Ending key={game.landing_count}/> } else { <Game/> }
     <dialog.ConfirmDialog/>
   </main>
 }

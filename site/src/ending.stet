@@ -5,7 +5,7 @@ import ./game
 import ./logbook
 import ./night_table { NightTable }
 import ./paint/poster { Layout }
-import ./retry { RetryButton }
+import ./retry { RetryButton, ReturnButton }
 
 // The chart has this many pixels for each of its layout's, so that a saved copy is sharp.
 const chart_density = 2.5
@@ -73,6 +73,7 @@ view Actions() {
       <Icon name={icons.download}/>"Save the chart"
     </button>
   </div>
+  <ReturnButton is_too_soon={@is_too_soon}/>
 }
 
 view Legend() {

@@ -114,6 +114,17 @@ pub action go_back(night: Night) {
   save()
 }
 
+pub action return_to_earlier() {
+  skip if running
+
+  if not await may_replace_save(@tries) { return }
+  @tries.swap()
+  @progress = 0.0
+  if @current.is_over() { return finish() }
+  enter(:paused)
+  save()
+}
+
 // Asks the player, unless all that's saved is part of `known`.
 fn may_replace_save(known: Tries) -> Bool {
   // A tab that was frozen in the background hasn't heard of what the others have saved.

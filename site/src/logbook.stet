@@ -103,6 +103,18 @@ pub fn headline(month: Month, retries: Int) -> Text {
   if retries == 0 { outcome } else { "{outcome} with {retries.with_noun("retry", "retries")}" }
 }
 
+pub fn stopping_place(month: Month) -> Text {
+  place = if month.has_scattered() {
+    "It scattered on night {nights_played(month)}"
+  } else if month.is_over() {
+    "It came home after night {nights_played(month)}"
+  } else {
+    "It stopped on night {night_of(month.tick())} at {calendar.hour_of(month.tick()).zero_pad(2)}:00"
+  }
+
+  "{place}, with {month.alive().with_commas()} shrimp."
+}
+
 pub fn verdict(month: Month) -> Text {
   lesson = if month.sea.hunted + month.sea.starved == 0 {
     "Not one was lost."

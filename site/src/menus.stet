@@ -1,7 +1,7 @@
 // The title card and the pause menu.
 import widgets/dialog
 import ./game { Pace }
-import ./retry { RetryButton }
+import ./retry { RetryButton, ReturnButton }
 
 pub view Title() {
   <section class="title">
@@ -37,6 +37,7 @@ pub view PauseMenu() {
         <RetryButton/>
         <button on.click={start_over()}>"Start over"</button>
       </div>
+      <ReturnButton/>
     </div>
   </dialog.Dialog>
 }

@@ -5,3 +5,5 @@
 
 #offer { display: grid; grid-template-columns: 1fr 1fr; gap: 0.6rem 1rem; margin: 0 }
 #offer dd { margin: 0; font-size: 1.05rem; font-variant-numeric: tabular-nums }
+
+.return { display: flex; flex-wrap: wrap; align-items: center; gap: 0.35rem 0.75rem; width: 100% }

@@ -1,4 +1,4 @@
-// Trying a night again, from the pause menu or the chart.
+// Trying a night again, and returning to the earlier try, from the pause menu or the chart.
 import icons { Icon }
 import widgets/dialog
 import ./calendar { Night }
@@ -75,4 +75,15 @@ view NightChoice(on.answer: Night?) {
       </div>
     </div>
   </dialog.Dialog>
+}
+
+pub view ReturnButton(is_too_soon: Bool = false) {
+  earlier = game.tries.earlier else return
+
+  <div class="return">
+    <button aria-describedby="earlier" disabled={is_too_soon} on.click={game.return_to_earlier()}>
+      "Return to the earlier try"
+    </button>
+    <span id="earlier" class="muted">{logbook.stopping_place(earlier)}</span>
+  </div>
 }

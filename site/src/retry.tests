@@ -1,8 +1,9 @@
-import test_tabs { BrowserTab, becomes_true, css, wait }
+import test_tabs { BrowserTab, TestColor, becomes_true, css, wait }
 import ./helpers {
   by_the_clock, carry_on_from, go_back, is_ringing, open_game, played, ring, save_of, saved_month,
   sea_color, slip_on_night_3, tap_with, text_of,
 }
+import ./month { Month }
 import ./threads
 import ./tries { Tries }
 
@@ -207,6 +208,109 @@ test "a retried month comes home to its own record, and the next month starts wi
   expect text_of(tab, "#best") == "343,055,264" and text_of(tab, "#best-with-retries") == home
 
   tab.click("Play this sea again")
+  expect tab.stored(:local, "month") == `{"seed":1,"spells":[0],"is_over":false}`
+  expect text_of(tab, "#lead") == ""
+  tab.click("Pause")
+  expect not tab.is_visible("Return to the earlier try")
+}
+
+test "the try that got furthest outlasts a second retry and a reload, and returning swaps the two" {
+  set_time_limit(180s)
+  tab = carry_on_from(Tries(played(6720, tick => by_the_clock(tick))))
+  go_back(tab, 14)
+  wait(5s)
+  tab.click("Pause")
+  go_back(tab, 14)
+  wait(2500ms)
+  tab.click("Pause")
+  tab.reload()
+  tab.click("Carry on from night 14")
+  tab.click("Pause")
+  alive = text_of(tab, "#alive")
+  expect text_of(tab, "#earlier") == "It came home after night 28, with 343,055,264 shrimp."
+
+  tab.click("Return to the earlier try")
+  expect text_of(tab, "h1") == "343,055,264 came home with 2 retries" and saved_month(tab).is_over
+  expect tab.is_focused(css("h1")) and tab.is_disabled("Return to the earlier try")
+  expect text_of(tab, "#earlier") == "It stopped on night 14 at 17:00, with {alive} shrimp."
+  expect text_of(tab, "#best") == "343,055,264"
+    and text_of(tab, "#best-with-retries") == "343,055,264"
+
+  wait(1s)
+  tab.press_in("Return to the earlier try", "enter")
+  wait(1s)
+  expect tab.is_visible("Paused") and tab.is_focused("Carry on")
+  expect text_of(tab, "#night") == "Night 14 of 28" and text_of(tab, "#time").starts_with("17:00")
+  expect saved_month(tab).replay().tick() == 3170 and saved_month(tab).retries?.count == 2
+}
+
+test "the title asks about a retry at tick 0, and a scattered try is still there to return to" {
+  set_time_limit(120s)
+  tab = carry_on_from(Tries(played(6720, _ => false)))
+  go_back(tab, 1)
+  tab.reload()
+  tab.click("Begin a new month")
+  expect tab.is_visible("Replace the saved month?")
+  for button in ["Cancel", "Carry on from night 1", "Pause"] { tab.click(button) }
+  expect text_of(tab, "#earlier").starts_with("It scattered on night 18, with 9,9")
+  tab.tap("Return to the earlier try")
+  expect text_of(tab, "h1") == "The swarm scattered on night 18 with 1 retry"
+  expect tab.stored_keys(:local) == ["month"] and tab.count(css(".summary dd")) == 2
+}
+
+// The second try goes back to night 1, and then makes another month's calls.
+fn two_tries(first: Month, second: Month) -> Tries {
+  var tries = Tries(first)
+  tries.go_back(1)
+  for sounding in second.soundings[1..] { tries.advance(sounding.call) }
+  tries
+}
+
+fn samples(tab: BrowserTab, canvas: Str, xs: [F64], ys: [F64]) -> List<TestColor> {
+  ys.flat_map(y => xs.map(x => tab.color_at(css(canvas), x, y)))
+}
+
+test "returning in a pause repaints the sea and the strip, even at the same tick" {
+  set_time_limit(120s)
+  tab = carry_on_from(two_tries(played(200, _ => true), played(200, _ => false)))
+  var looks = List<(List<TestColor>, List<TestColor>)>()
+  for step in 0..3 {
+    if step == 1 { tab.click("Return to the earlier try") }
+    if step == 2 {
+      tab.reload()
+      for button in ["Carry on from night 1", "Pause"] { tab.click(button) }
+    }
+
+    wait(250ms)
+    looks.push(
+      (
+        samples(tab, "#sea", [20.0, 60.0], [100.0, 480.0]),
+        samples(tab, "#strip", [6.0], [22.0, 64.0]),
+      )
+    )
+  }
+
+  expect looks[1] == looks[2] and looks[1].0 != looks[0].0 and looks[1].1 != looks[0].1
+}
+
+test "returning from one chart to another shows only the other's picture and table" {
+  set_time_limit(120s)
+  (eaten, starved) = (played(6720, _ => true), played(6720, _ => false))
+  tab = carry_on_from(two_tries(eaten, starved))
+  tab.resize(1280, 800)
+  for month in [starved, eaten] {
+    if month == eaten { tab.click("Return to the earlier try") }
+    tab.click(css("summary"))
+    expect tab.count(css("tbody tr")) == month.tick().ceil_div(240)
+
+    // This is the surface on the second night.
+    expect (tab.color_at(css("#chart"), 291.0, 101.0).r > 150) == (month == eaten)
+  }
+}
+
+test "starting over forgets the retries and the earlier try" {
+  tab = carry_on_from(two_tries(played(200, _ => true), played(5, _ => false)))
+  for button in ["Start over", "Go back"] { tab.click(button) }
   expect tab.stored(:local, "month") == `{"seed":1,"spells":[0],"is_over":false}`
   expect text_of(tab, "#lead") == ""
 }

@@ -23,13 +23,14 @@ pub view Stage() {
 }
 
 fn animate(canvas: HTMLCanvasElement) {
-  var painted_size = (0.0, 0.0)
+  var painted_size = (0.0, 0.0), painted_landing = 0
   loop {
     _ = await Window.next_frame()
     (width, height) = (F64(canvas.client_width), F64(canvas.client_height))
-    if game.phase == :paused and painted_size == (width, height) { continue }
+    is_stale = painted_size != (width, height) or game.landing_count != painted_landing
+    if game.phase == :paused and not is_stale { continue }
     pen = brush.fitted_pen(canvas) else continue
-    painted_size = (width, height)
+    (painted_size, painted_landing) = ((width, height), game.landing_count)
     scene.paint(pen, width, height, game.tries, game.call, game.progress)
   }
 }
