@@ -44,8 +44,8 @@ dd { margin: 0; line-height: 2.1rem; white-space: nowrap }
 .lead-gauge dt::after {
   content: "";
   display: inline-block;
-  width: 1.5rem;
-  margin-left: 0.5rem;
+  width: 1rem;
+  margin-left: 0.35rem;
   border-top: 2px solid #f496e1;
   vertical-align: middle;
 }
@@ -66,7 +66,8 @@ dd { margin: 0; line-height: 2.1rem; white-space: nowrap }
 
 @media (max-width: 62rem) {
   .gauges { gap: 0.25rem 0.5rem; font-size: 0.8rem }
-  .lead-gauge { left: 0.25rem; font-size: 0.8rem }
+  .lead-gauge { top: 0.1rem; left: 0.25rem; padding-top: 0.1rem; font-size: 0.75rem }
+  .lead-gauge dd { line-height: 1.1rem }
   dd { line-height: 1.5rem }
   .alive, .bellies { width: 8rem }
   .alive dd { font-size: 1.3rem }

@@ -41,7 +41,7 @@ pub view Lead() {
   lead = game.tries.lead() else return
 
   <dl class="lead-gauge">
-    <dt>"Against the earlier try"</dt>
+    <dt>"Vs. earlier try"</dt>
     <dd id="lead" class.ahead={lead > 0} class.behind={lead < 0}>
       if lead == 0 {
         "Level"

@@ -33,3 +33,9 @@ h2 { font: 1.9rem/1.1 var(--font-heading) }
   .title { bottom: 1rem; gap: 0.7rem; padding: 1.1rem; font-size: 0.85rem }
   .lead { font-size: 1rem }
 }
+
+/* On a phone that's held sideways, the return would otherwise be scrolled out of sight. */
+@media (max-height: 32rem) {
+  .has-return { width: min(42rem, 100vw - 2rem); padding-block: 1rem }
+  .has-return .stack { gap: 0.6rem }
+}

@@ -314,3 +314,23 @@ test "starting over forgets the retries and the earlier try" {
   expect tab.stored(:local, "month") == `{"seed":1,"spells":[0],"is_over":false}`
   expect text_of(tab, "#lead") == ""
 }
+
+test "it all fits a phone, whichever way it's held, and the gauge doesn't get in a thumb's way" {
+  set_time_limit(120s)
+  (width, height) = each((360, 700), (800, 380))
+  tab = carry_on_from(two_tries(played(300, _ => true), played(240, _ => false)))
+  tab.resize(width, height)
+  for (opener, last) in [("Steady", css("#earlier")), ("Try a night again", "Cancel")] {
+    tab.tap(opener)
+    wait(500ms)
+    box = tab.bounding_box(last)
+    expect box.x + box.width < F64(width) and box.y + box.height < F64(height) - 16.0
+  }
+
+  tab.tap("Go back to night 1")
+  expect text_of(tab, "#lead") == "Level" and not tab.overflows_horizontally(css("html"))
+  (gauge, sea) = (tab.bounding_box(css(".lead-gauge")), tab.bounding_box(css("#sea")))
+  expect gauge.x + gauge.width < 0.375 * sea.width and sea.height > 0.65 * F64(height)
+  tab.finger_down(css("#sea"), gauge.x - sea.x + 20.0, gauge.y - sea.y + 20.0)
+  expect is_ringing(tab)
+}
