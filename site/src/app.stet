@@ -12,22 +12,26 @@ import ./stage { MonthStrip, Stage }
 import ./tries { Tries }
 
 // Play saves as it goes. So it begins only from the save, from a month that has all of the save in
-// it, or once the player has agreed to lose the save.
+// it, or once the player has agreed to lose the save. If there was then no room to replace that
+// save, it isn't asked about again.
 claim before game.enter(next) {
   next != :playing
     or Recording.replay_tries called
     or Recording.is_part_of returned true
+    or game.was_given_up returned true
     or dialog.confirm(title: "Replace the saved month?") returned true
 }
 
 // Going back and returning save at once, so the same goes for them.
 claim before Tries.go_back(_, _) {
   Recording.is_part_of returned true
+    or game.was_given_up returned true
     or dialog.confirm(title: "Replace the saved month?") returned true
 }
 
 claim before Tries.swap(_) {
   Recording.is_part_of returned true
+    or game.was_given_up returned true
     or dialog.confirm(title: "Replace the saved month?") returned true
 }
 

@@ -51,8 +51,16 @@ tested claim @phase == :title
   or router.query("sea") is none
   or router.query("sea") == "{@current.seed}"
 
-live saved_month = storage.slot("month", Recording { seed: 1, spells: [], is_over: false })
+const empty_save = Recording { seed: 1, spells: [], is_over: false }
+live saved_month = storage.slot("month", empty_save)
 pub live saved = @saved_month.found
+
+// A slot that has failed to save stops hearing other tabs. This one never saves, so it always shows
+// what's really stored.
+live stored_month = storage.slot("month", empty_save)
+
+// A save that this tab was free to replace, until it has had the room to do so.
+var given_up: Recording? = none
 
 live saved_best = storage.slot("best", 0)
 pub live best = @saved_best.value
@@ -128,10 +136,16 @@ pub action return_to_earlier() {
 // Asks the player, unless all that's saved is part of `known`.
 fn may_replace_save(known: Tries) -> Bool {
   // A tab that was frozen in the background hasn't heard of what the others have saved.
-  @saved_month.read_again()
-  latest = @saved_month.value
-  if latest.is_part_of(known) { return true }
+  @stored_month.read_again()
+  latest = @stored_month.value
+  is_free = latest.is_part_of(known) or was_given_up(latest) or await ask_to_replace(latest)
+  if is_free { @given_up = latest }
+  is_free
+}
 
+pub fn was_given_up(latest: Recording) -> Bool { @given_up == latest }
+
+fn ask_to_replace(latest: Recording) -> Bool {
   detail = if latest.is_over {
     "Your last chart will be lost."
   } else {
@@ -173,7 +187,10 @@ fn finish() {
   }
 }
 
-fn save() { @saved_month.set(recording.record_tries(@tries)) }
+fn save() {
+  @saved_month.set(recording.record_tries(@tries))
+  if not @saved_month.has_failed { @given_up = none }
+}
 
 // A release may go unheard once the sea is covered or gone, so no hold outlasts a phase.
 fn enter(next: Phase) {

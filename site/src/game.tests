@@ -1,7 +1,9 @@
 import json
 import random
 import test_tabs { BrowserTab, css, wait }
-import ./helpers { open_game, open_title, saved_month, text_of }
+import ./helpers {
+  carry_on_from, go_back, open_game, open_title, save_of, saved_month, slip_on_night_3, text_of,
+}
 
 with test_tabs
 
@@ -425,4 +427,102 @@ test "no way into play wipes a save unasked, even one that the tab hasn't heard 
   for button in clicks_after { tab.click(button) }
   tab.hide()
   expect tab.stored(:local, "month") == newer
+}
+
+fn open_paused_beside() -> BrowserTab {
+  tab = open_title()
+  tab.resize(390, 700)
+  tab.click(css("button.primary"))
+  tab.click("Pause")
+  tab
+}
+
+fn decline(tab: BrowserTab) {
+  expect tab.is_visible("Replace the saved month?")
+  tab.click("Cancel")
+}
+
+test "another tab's retry is asked about, and declining leaves both tabs as they were" {
+  set_time_limit(120s)
+  first = carry_on_from(Tries(slip_on_night_3(730)))
+  second = open_paused_beside()
+  go_back(first, 3)
+  first.click("Pause")
+  firsts = first.stored(:local, "month")
+
+  second.click("Carry on")
+  decline(second)
+  go_back(second, 2)
+  decline(second)
+  expect second.stored(:local, "month") == firsts and second.is_visible("Paused")
+  expect text_of(second, "#alive") == "999,103,771" and text_of(second, "#lead") == ""
+
+  // The first tab has every call of this retry, but not the retry itself.
+  go_back(second, 2)
+  second.click("Replace it")
+  second.click("Pause")
+  first.click("Carry on")
+  decline(first)
+  expect saved_month(first).replay().tick() == 240
+}
+
+test "no way on wipes another tab's retry, return or play unasked, even if it went unheard" {
+  set_time_limit(180s)
+  var here = Tries(slip_on_night_3(250))
+  here.go_back(2)
+  var there = copy here
+  match each(0..4) {
+    0 => there.go_back(1)
+    1 => there.swap()
+    2 => for _ in 0..2 { there.swap() }
+    else => there.advance(:sink)
+  }
+
+  tab = carry_on_from(here)
+  tab.store(:local, "month", save_of(there), is_heard: false)
+  ways: List<List<Text>> = [
+    ["Return to the earlier try"],
+    ["Try a night again", "Go back to night 1"],
+    ["Carry on"],
+    ["Start over", "Go back"],
+  ]
+
+  for clicks in ways {
+    for button in clicks { tab.click(button) }
+    decline(tab)
+    expect tab.stored(:local, "month") == save_of(there) and text_of(tab, "#lead") == "Level"
+  }
+}
+
+test "going back and returning don't ask about this tab's own play, even with no room to save" {
+  set_time_limit(120s)
+  is_full = each(false, true)
+  tab = carry_on_from(Tries(slip_on_night_3(250)))
+  go_back(tab, 2)
+  tab.set_storage_full(is_full)
+  for button in [
+    "Pause", "Return to the earlier try", "Carry on", "Pause", "Try a night again",
+    "Go back to night 1", "Pause", "Return to the earlier try", "Carry on",
+  ] {
+    tab.click(button)
+    expect (button, tab.is_visible("Replace the saved month?")) == (button, false)
+  }
+
+  expect saved_month(tab).retries?.count == if is_full { 1 } else { 2 }
+  tab.click("Pause")
+  tab.store(:local, "month", `{"seed":7,"spells":[5],"is_over":false}`)
+  tab.click("Return to the earlier try")
+  decline(tab)
+}
+
+test "a save that was once given up is asked about if another tab saves it again" {
+  earlier = `{"seed":1,"spells":[5],"is_over":false}`
+  tab = open_title(saved: earlier)
+  for button in ["Carry on from night 1", "Pause", "Start over", "Go back", "Pause"] {
+    tab.click(button)
+  }
+
+  tab.store(:local, "month", earlier)
+  tab.click("Carry on")
+  decline(tab)
 }
