@@ -53,7 +53,7 @@ action start_over() {
   detail = "This swarm and its chart will be lost."
   if await dialog.confirm(
     "Go back to night 1?",
-    detail: detail,
+    detail: if game.tries.earlier is none { detail } else { "{detail} So will the earlier try." },
     accept: "Go back",
     is_destructive: true,
   ) {

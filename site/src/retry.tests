@@ -251,6 +251,9 @@ test "the title asks about a retry at tick 0, and a scattered try is still there
   tab.reload()
   tab.click("Begin a new month")
   expect tab.is_visible("Replace the saved month?")
+  expect tab.is_visible(
+    "It has reached night 1 in sea 1, and will be lost. So will the earlier try."
+  )
   for button in ["Cancel", "Carry on from night 1", "Pause"] { tab.click(button) }
   expect text_of(tab, "#earlier").starts_with("It scattered on night 18, with 9,9")
   tab.tap("Return to the earlier try")
@@ -310,7 +313,9 @@ test "returning from one chart to another shows only the other's picture and tab
 
 test "starting over forgets the retries and the earlier try" {
   tab = carry_on_from(two_tries(played(200, _ => true), played(5, _ => false)))
-  for button in ["Start over", "Go back"] { tab.click(button) }
+  tab.click("Start over")
+  expect tab.is_visible("This swarm and its chart will be lost. So will the earlier try.")
+  tab.click("Go back")
   expect tab.stored(:local, "month") == `{"seed":1,"spells":[0],"is_over":false}`
   expect text_of(tab, "#lead") == ""
 }
