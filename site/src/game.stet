@@ -181,11 +181,13 @@ fn finish() {
   enter(:finished)
   save()
   match @tries.score() {
-    some(:without_retries(alive)) => @saved_best.change(most => most = max(most, alive))
+    some(:without_retries(alive)) => raise_best(alive)
     some(:with_retries(alive)) => @saved_best_with_retries.change(most => most = max(most, alive))
     none => {}
   }
 }
+
+pub fn raise_best(alive: Int) { @saved_best.change(most => most = max(most, alive)) }
 
 fn save() {
   @saved_month.set(recording.record_tries(@tries))

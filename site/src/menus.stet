@@ -27,7 +27,12 @@ pub view Title() {
 }
 
 pub view PauseMenu() {
-  <dialog.Dialog class.has-return={game.tries.earlier is not none} aria-label="Paused" on.close={game.resume()} on.keydown={ignore_if_held(event)}>
+  <dialog.Dialog
+    class.has-return={game.tries.earlier is not none}
+    aria-label="Paused"
+    on.close={game.resume()}
+    on.keydown={ignore_if_held(event)}
+  >
     <div class="stack">
       <h2>"Paused"</h2>
       <Instructions/>

@@ -169,13 +169,19 @@ pub fn Month.advance(edit self, call: Call) {
 pub fn Month.rewind(edit self, night: Night) {
   require noon_before(night) <= @tick()
 
-  // The soundings settle every part of the sea, by the claims on Month, so that's restored too.
+  // That restores the whole sea too, by `soundings_settle_the_sea`.
   claim @soundings == (old @soundings)[..240 * (night - 1) + 1]
   claim identical(@sky, old @sky) and @patches == old @patches and @seed == old @seed
 
   @sea = @noons[night - 1]
   @noons.truncate(night)
   @soundings.truncate(noon_before(night) + 1)
+}
+
+// The sea has no part that the soundings leave out, even the calls that are still sinking.
+pub proof fn soundings_settle_the_sea(first: Month, second: Month) {
+  require first.soundings == second.soundings
+  claim first.sea == second.sea
 }
 
 // The sea after some more calls, each made as `advance` would make it.
