@@ -6,6 +6,7 @@ import ./ending { Ending }
 import ./fingers
 import ./game
 import ./gauges { Counsel, Gauges, Lead }
+import ./given_up { GivenUp }
 import ./menus { PauseMenu, Title }
 import ./recording { Recording }
 import ./stage { MonthStrip, Stage }
@@ -18,20 +19,28 @@ claim before game.enter(next) {
   next != :playing
     or Recording.replay_tries called
     or Recording.is_part_of returned true
-    or game.was_given_up returned true
+    or GivenUp.has returned true
     or dialog.confirm(title: "Replace the saved month?") returned true
+}
+
+// A save is given up only if that very save is part of the month, or the player has agreed to lose
+// it. So one that they declined to replace is never remembered.
+claim before GivenUp.remember(_, save) {
+  Recording.is_part_of(save, _) returned true
+    or (game.ask_to_replace(save) returned true
+      and dialog.confirm(title: "Replace the saved month?") returned true)
 }
 
 // Going back and returning save at once, so the same goes for them.
 claim before Tries.go_back(_, _) {
   Recording.is_part_of returned true
-    or game.was_given_up returned true
+    or GivenUp.has returned true
     or dialog.confirm(title: "Replace the saved month?") returned true
 }
 
 claim before Tries.swap(_) {
   Recording.is_part_of returned true
-    or game.was_given_up returned true
+    or GivenUp.has returned true
     or dialog.confirm(title: "Replace the saved month?") returned true
 }
 

@@ -5,6 +5,7 @@ import storage
 import widgets/dialog
 import ./advice
 import ./calendar { Night, ticks_per_day }
+import ./given_up { GivenUp }
 import ./month { Month, Seed }
 import ./recording { Recording }
 import ./signal { Call }
@@ -60,7 +61,7 @@ pub live saved = @saved_month.found
 live stored_month = storage.slot("month", empty_save)
 
 // A save that this tab was free to replace, until it has had the room to do so.
-var given_up: Recording? = none
+var given_up = GivenUp.nothing()
 
 live saved_best = storage.slot("best", 0)
 pub live best = @saved_best.value
@@ -138,12 +139,11 @@ fn may_replace_save(known: Tries) -> Bool {
   // A tab that was frozen in the background hasn't heard of what the others have saved.
   @stored_month.read_again()
   latest = @stored_month.value
-  is_free = latest.is_part_of(known) or was_given_up(latest) or await ask_to_replace(latest)
-  if is_free { @given_up = latest }
+  if @given_up.has(latest) { return true }
+  is_free = latest.is_part_of(known) or await ask_to_replace(latest)
+  if is_free { @given_up.remember(latest) }
   is_free
 }
-
-pub fn was_given_up(latest: Recording) -> Bool { @given_up == latest }
 
 fn ask_to_replace(latest: Recording) -> Bool {
   detail = if latest.is_over {
@@ -191,7 +191,7 @@ pub fn raise_best(alive: Int) { @saved_best.change(most => most = max(most, aliv
 
 fn save() {
   @saved_month.set(recording.record_tries(@tries))
-  if not @saved_month.has_failed { @given_up = none }
+  if not @saved_month.has_failed { @given_up = GivenUp.nothing() }
 }
 
 // A release may go unheard once the sea is covered or gone, so no hold outlasts a phase.
