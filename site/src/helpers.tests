@@ -22,6 +22,10 @@ pub fn slip_on_night_3(ticks: Int) -> Month {
   played(ticks, tick => by_the_clock(tick) or 620 <= tick < 660)
 }
 
+pub fn silent_on_night_14() -> Month {
+  played(6720, tick => by_the_clock(tick) and not (3120 <= tick < 3360))
+}
+
 pub fn save_of(tries: Tries) -> Text { json.encode(recording.record_tries(tries)) }
 
 // An hour of the game is half a second. At four frames a second, each frame is five ticks.

@@ -6,13 +6,13 @@ import ./signal { Call }
 import ./tries { Tries }
 
 type Ticks = Int where 0 <= it <= month_ticks
-type RetryCount = Int where it >= 1
+type RetryCount = Int where it >= 0
 
 // The spells are silences and calls by turns, beginning with a silence.
 pub data Recording { seed: Seed, spells: List<Ticks>, is_over: Bool, retries: Retries? = none }
 pub Recording is Json
 
-// What a month has besides the try that the player is in, once it has had a retry.
+// What a month has besides the try that the player is in, once it has an earlier try.
 pub data Retries { count: RetryCount, earlier_spells: List<Ticks>, landings: List<Int> }
 
 // The call that's made in each tick of some spells.
@@ -46,7 +46,7 @@ pub fn record_tries(played: Tries) -> Recording {
 }
 
 spec fn holds_retries_of(saved: Retries?, played: Tries) -> Bool {
-  retries = saved else return played.retries == 0
+  retries = saved else return played.retries == 0 and played.earlier is none
   retries.count == played.retries
     and retries.landings == played.landings
     and played.earlier is some(kept)
@@ -90,7 +90,7 @@ pub fn Recording.replay(self) -> Month {
 
 pub fn Recording.replay_tries(self) -> Tries {
   claim result.current.seed == @seed and has_followed(result.current, calls_in(@spells))
-  claim if @retries is none { result.retries == 0 }
+  claim if @retries is none { result.retries == 0 and result.earlier is none }
   claim if @retries is some(saved) {
     result.retries == saved.count
       and result.landings == saved.landings
@@ -100,7 +100,7 @@ pub fn Recording.replay_tries(self) -> Tries {
 
   saved = @retries else return Tries(@replay())
   earlier = Recording { seed: @seed, spells: saved.earlier_spells, is_over: false, retries: none }
-  Tries.retried(@replay(), earlier.replay(), saved.count, saved.landings)
+  Tries.restored(@replay(), earlier.replay(), saved.count, saved.landings)
 }
 
 // Whether a month has all that this recorded, so that it can be saved in its place with no loss.

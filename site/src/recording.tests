@@ -15,9 +15,10 @@ test "a save leads to every month that goes on from it, and to no other" (
     == (earlier.size <= later.size and later[..earlier.size] == earlier)
 }
 
-type Step = play(call: Call, ticks: u8) | go_back(choice: u8) | swap
+type Step = play(call: Call, ticks: u8) | go_back(choice: u8) | swap | start_over
 
-// Returns whether it was a retry or a return. One that the page wouldn't offer is skipped.
+// Returns whether it was a retry, a return or a handing on. One that the page wouldn't offer is
+// skipped.
 fn take_step(edit played: Tries, step: Step) -> Bool {
   nights = played.current.tick().ceil_div(240)
   match step {
@@ -27,10 +28,11 @@ fn take_step(edit played: Tries, step: Step) -> Bool {
     }
     :go_back(choice) if nights > 0 => played.go_back(Int(choice) % nights + 1)
     :swap if played.earlier is not none => played.swap()
+    :start_over => played.start_over()
     else => return false
   }
 
-  true
+  played.earlier is not none
 }
 
 test "both tries and the count read back from their JSON" (seed: Seed, steps: [Step; 12]) {
@@ -39,7 +41,7 @@ test "both tries and the count read back from their JSON" (seed: Seed, steps: [S
   expect json.decode<Recording>(json.encode(record_tries(played))).replay_tries() == played
 }
 
-test "a month has its own save as it plays on, but lacks any retry or return made elsewhere" (
+test "a month has its own save as it plays on, but lacks any landing made elsewhere" (
   shared: [Step; 8],
   elsewhere: [Step; 3],
   later: List<Call>,
@@ -74,4 +76,13 @@ test "a save from before retries has none, and is part of a month that has kept 
   expect played == Tries(old_save.replay())
   played.go_back(1)
   expect old_save.is_part_of(played)
+}
+
+test "starting over elsewhere isn't mistaken for this month's opening, though it kept the same try" {
+  var here = Tries(after(7, List.filled(300, Call.sink)))
+  here.start_over()
+  here.advance(:sink)
+  var there = copy here
+  there.start_over()
+  expect there.earlier == here.earlier and not record_tries(there).is_part_of(here)
 }

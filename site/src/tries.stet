@@ -7,31 +7,32 @@ pub type Tries {
   pub readonly current: Month,
   pub readonly earlier: Month?,
   pub readonly retries: Int,
-  // The tick at which each retry and each return landed. It shows that one has happened even if
-  // the tries look as they did before.
+  // The tick at which each retry, return and handing on has landed, in this month and those that
+  // handed on to it. It shows that one has happened even if the tries look as they did before.
   pub readonly landings: List<Int>,
 }
-  claim @retries >= 0 and (@earlier is none) == (@retries == 0)
+  claim @retries >= 0
+  claim if @earlier is none { @retries == 0 and @landings.is_empty() }
   claim if @earlier is some(kept) { kept.seed == @current.seed }
 
 // How many came home, and which record that counts toward.
 pub type Score = without_retries(Int) | with_retries(Int)
 
-// A month that has had no retry.
+// A month that has had no retry, and was handed nothing.
 pub fn Tries.new(take current: Month) -> Tries {
-  claim identical(result.current, current) and result.retries == 0
+  claim identical(result.current, current) and result.retries == 0 and result.earlier is none
 
   Tries { current, earlier: none, retries: 0, landings: [] }
 }
 
-// A month that has had a retry, as it's read back from a save.
-pub fn Tries.retried(
+// A month that has an earlier try, as it's read back from a save.
+pub fn Tries.restored(
   take current: Month,
   take earlier: Month,
   retries: Int,
   take landings: List<Int>,
 ) -> Tries {
-  require retries >= 1 and earlier.seed == current.seed
+  require retries >= 0 and earlier.seed == current.seed
 
   Tries { current, earlier, retries, landings }
 }
@@ -50,24 +51,57 @@ pub fn Tries.go_back(edit self, night: Night) {
   claim @current.seed == old @current.seed
   claim identical(@current.sky, old @current.sky) and @current.patches == old @current.patches
 
-  // It keeps the try that reached the later tick, then the one with more shrimp, and then the one
-  // that was already kept.
   spec left = old @current
-  claim identical(@earlier, match old @earlier {
-    some(kept) if kept.tick() > left.tick() => some(kept)
-    some(kept) if kept.tick() == left.tick() and kept.alive() >= left.alive() => some(kept)
-    else => some(left)
-  })
+  claim identical(@earlier, if (old self).keeps_earlier() { old @earlier } else { some(left) })
 
   // Going back never costs the player ground: they can still return to as late a tick as before.
   claim @earlier is some(kept) and kept.tick() >= left.tick()
   claim if old @earlier is some(before) { @earlier is some(kept) and kept.tick() >= before.tick() }
 
-  if @earlier is not some(kept) or reach(@current) > reach(kept) { @earlier = @current }
+  if @is_furthest() { @earlier = @current }
   @current.rewind(night)
   @retries += 1
   @landings.push(@current.tick())
 }
+
+// Begins a new month in the same sea, and hands it the try that going back would keep.
+pub fn Tries.start_over(edit self) {
+  claim identical(@current, Month(old @current.seed)) and @retries == 0
+
+  spec left = old @current
+  spec chosen = if (old self).keeps_earlier() { old @earlier } else { some(left) }
+  claim if chosen is some(kept) and kept.tick() > 0 {
+    identical(@earlier, chosen) and @landings == old @landings + [0]
+  } else {
+    @earlier is none
+  }
+
+  // Starting over never costs the player ground either, and never hands on a try with no tick.
+  spec furthest = max(left.tick(), (old @earlier)?.tick() else 0)
+  claim if @earlier is some(kept) { kept.tick() == furthest > 0 } else { furthest == 0 }
+
+  if @is_furthest() { @earlier = @current }
+  @current = Month(@current.seed)
+  @retries = 0
+  if @earlier is some(kept) and kept.tick() > 0 {
+    @landings.push(0)
+  } else {
+    self = Tries(@current)
+  }
+}
+
+// Of the two tries, the one to keep reached the later tick, then has more shrimp, and then was kept
+// already.
+spec fn Tries.keeps_earlier(self) -> Bool {
+  match @earlier {
+    some(kept) if kept.tick() > @current.tick() => true
+    some(kept) if kept.tick() == @current.tick() => kept.alive() >= @current.alive()
+    else => false
+  }
+}
+
+// Whether the try that the player is in has beaten any that's kept.
+fn Tries.is_furthest(self) -> Bool { @earlier is not some(kept) or reach(@current) > reach(kept) }
 
 fn reach(played: Month) -> (Int, Int) { (played.tick(), played.alive()) }
 

@@ -1,4 +1,4 @@
-import ./helpers { by_the_clock, played, slip_on_night_3 }
+import ./helpers { by_the_clock, played, silent_on_night_14, slip_on_night_3 }
 
 fn play(edit tries: Tries, until: Int, rings: fn(Int) -> Bool) {
   for tick in tries.current.tick()..until {
@@ -54,9 +54,10 @@ test "the try that's kept got further, or else has more shrimp, or else was kept
   tries.go_back(1)
   play(edit tries, second.0, tick => 120 <= tick < second.1)
   left = tries.current
-  tries.go_back(1)
+  starts_over = each(false, true)
+  if starts_over { tries.start_over() } else { tries.go_back(1) }
   expect left != earlier and tries.earlier == if is_replaced { left } else { earlier }
-  expect tries.current == Month(1) and tries.retries == 2
+  expect tries.current == Month(1) and tries.retries == if starts_over { 0 } else { 2 }
 }
 
 test "returning swaps the tries, and isn't a retry" {
@@ -65,4 +66,49 @@ test "returning swaps the tries, and isn't a retry" {
   tries.swap()
   expect tries.current == slip_on_night_3(730) and tries.earlier == slip_on_night_3(240)
   expect tries.retries == 1 and tries.lead() is none
+}
+
+test "a whole month races the last one, and comes home as it would alone, with no retry" {
+  var tries = Tries(silent_on_night_14())
+  expect tries.score() == some(:without_retries(305_566_838))
+  tries.start_over()
+  expect tries.current == Month(1) and tries.lead() == 0
+  for (until, lead) in [(3360, -14_123_587), (3600, 57_202_344), (6720, 37_488_426)] {
+    play(edit tries, until, tick => by_the_clock(tick))
+    expect tries.lead() == lead
+  }
+
+  expect tries.current == played(6720, tick => by_the_clock(tick))
+  expect tries.score() == some(:without_retries(343_055_264))
+}
+
+test "the best month is handed on, and not the latest" {
+  var tries = Tries(played(6720, tick => by_the_clock(tick)))
+  tries.start_over()
+  for sounding in silent_on_night_14().soundings[1..] { tries.advance(sounding.call) }
+  expect tries.current.alive() == 305_566_838
+  tries.start_over()
+  expect tries.earlier?.alive() == 343_055_264
+}
+
+test "a try with no tick is never handed on, and doesn't push out one that has any" {
+  var tries = Tries(Month(1))
+  tries.start_over()
+  expect tries == Tries(Month(1))
+  tries.advance(:rise)
+  for _ in 0..2 { tries.start_over() }
+  expect tries.earlier == played(1, _ => true)
+  tries.swap()
+  tries.start_over()
+  expect tries.earlier == played(1, _ => true)
+}
+
+test "going back in a month that was handed a try keeps the furthest, and is its first retry" {
+  var tries = Tries(played(6720, tick => by_the_clock(tick)))
+  tries.start_over()
+  play(edit tries, 300, tick => by_the_clock(tick))
+  tries.go_back(2)
+  play(edit tries, 6720, tick => by_the_clock(tick))
+  expect tries.earlier?.alive() == 343_055_264 and tries.retries == 1
+  expect tries.score() == some(:with_retries(343_055_264))
 }
