@@ -44,7 +44,7 @@ claim before Tries.swap(_) {
     or dialog.confirm(title: "Replace the saved month?") returned true
 }
 
-// A month that has had a retry never sets "Most you've brought home".
+// A try that has been in a month with a retry never sets "Most you've brought home".
 claim before game.raise_best(alive) { Tries.score returned some(:without_retries(alive)) }
 
 view Page() {

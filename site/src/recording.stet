@@ -3,7 +3,7 @@ import json { Json }
 import ./calendar { Night, month_ticks }
 import ./month { Month, Seed }
 import ./signal { Call }
-import ./tries { Tries }
+import ./tries { Tries, Which }
 
 type Ticks = Int where 0 <= it <= month_ticks
 type RetryCount = Int where it >= 0
@@ -13,7 +13,12 @@ pub data Recording { seed: Seed, spells: List<Ticks>, is_over: Bool, retries: Re
 pub Recording is Json
 
 // What a month has besides the try that the player is in, once it has an earlier try.
-pub data Retries { count: RetryCount, earlier_spells: List<Ticks>, landings: List<Int> }
+pub data Retries {
+  count: RetryCount,
+  earlier_spells: List<Ticks>,
+  landings: List<Int>,
+  retried_before: Which? = none,
+}
 
 // The call that's made in each tick of some spells.
 spec fn calls_in(spells: [Ticks]) -> [Call] {
@@ -49,6 +54,7 @@ spec fn holds_retries_of(saved: Retries?, played: Tries) -> Bool {
   retries = saved else return played.retries == 0 and played.earlier is none
   retries.count == played.retries
     and retries.landings == played.landings
+    and retries.retried_before == played.retried_before
     and played.earlier is some(kept)
     and calls_in(retries.earlier_spells) == kept.soundings[1..].map(sounding => sounding.call)
 }
@@ -57,7 +63,12 @@ fn record_retries(played: Tries) -> Retries? {
   claim holds_retries_of(result, played)
 
   kept = try played.earlier
-  Retries { count: played.retries, earlier_spells: record(kept).spells, landings: played.landings }
+  Retries {
+    count: played.retries,
+    earlier_spells: record(kept).spells,
+    landings: played.landings,
+    retried_before: played.retried_before,
+  }
 }
 
 spec fn has_followed(played: Month, calls: [Call]) -> Bool {
@@ -94,13 +105,14 @@ pub fn Recording.replay_tries(self) -> Tries {
   claim if @retries is some(saved) {
     result.retries == saved.count
       and result.landings == saved.landings
+      and result.retried_before == saved.retried_before
       and result.earlier is some(kept)
       and has_followed(kept, calls_in(saved.earlier_spells))
   }
 
   saved = @retries else return Tries(@replay())
   earlier = Recording { seed: @seed, spells: saved.earlier_spells, is_over: false, retries: none }
-  Tries.restored(@replay(), earlier.replay(), saved.count, saved.landings)
+  Tries.restored(@replay(), earlier.replay(), saved.count, saved.landings, saved.retried_before)
 }
 
 // Whether a month has all that this recorded, so that it can be saved in its place with no loss.

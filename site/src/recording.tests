@@ -86,3 +86,10 @@ test "starting over elsewhere isn't mistaken for this month's opening, though it
   there.start_over()
   expect there.earlier == here.earlier and not record_tries(there).is_part_of(here)
 }
+
+test "a save from before handing on opens with its retry, and is saved again just as it was" {
+  text = `{"seed":7,"spells":[240,5],"is_over":false,"retries":{"count":1,"earlier_spells":[200,100],"landings":[240]}}`
+  played = json.decode<Recording>(text).replay_tries()
+  expect (played.current.tick(), played.earlier?.tick(), played.retries) == (245, some(300), 1)
+  expect json.encode(record_tries(played)) == text
+}

@@ -1,7 +1,11 @@
 // A month as the player has played it: the try that they're in, and one earlier try.
+import json { Json }
 import ./calendar { Night, noon_before }
 import ./month { Month }
 import ./signal { Call }
+
+pub type Which = current | earlier
+pub Which is Json
 
 pub type Tries {
   pub readonly current: Month,
@@ -10,9 +14,13 @@ pub type Tries {
   // The tick at which each retry, return and handing on has landed, in this month and those that
   // handed on to it. It shows that one has happened even if the tries look as they did before.
   pub readonly landings: List<Int>,
+  // In a month with no retry of its own, the try that was handed on from a month that had one.
+  pub readonly retried_before: Which?,
 }
   claim @retries >= 0
-  claim if @earlier is none { @retries == 0 and @landings.is_empty() }
+  claim if @earlier is none {
+    @retries == 0 and @landings.is_empty() and @retried_before is none
+  }
   claim if @earlier is some(kept) { kept.seed == @current.seed }
 
 // How many came home, and which record that counts toward.
@@ -22,7 +30,7 @@ pub type Score = without_retries(Int) | with_retries(Int)
 pub fn Tries.new(take current: Month) -> Tries {
   claim identical(result.current, current) and result.retries == 0 and result.earlier is none
 
-  Tries { current, earlier: none, retries: 0, landings: [] }
+  Tries { current, earlier: none, retries: 0, landings: [], retried_before: none }
 }
 
 // A month that has an earlier try, as it's read back from a save.
@@ -31,11 +39,15 @@ pub fn Tries.restored(
   take earlier: Month,
   retries: Int,
   take landings: List<Int>,
+  retried_before: Which?,
 ) -> Tries {
   require retries >= 0 and earlier.seed == current.seed
 
-  Tries { current, earlier, retries, landings }
+  Tries { current, earlier, retries, landings, retried_before }
 }
+
+// Whether a try has ever been in a month with a retry.
+spec fn Tries.is_retried(self, which: Which) -> Bool { @retries > 0 or @retried_before == which }
 
 pub fn Tries.advance(edit self, call: Call) {
   // Play changes only the try that the player is in.
@@ -61,6 +73,7 @@ pub fn Tries.go_back(edit self, night: Night) {
   if @is_furthest() { @earlier = @current }
   @current.rewind(night)
   @retries += 1
+  @retried_before = none
   @landings.push(@current.tick())
 }
 
@@ -80,7 +93,14 @@ pub fn Tries.start_over(edit self) {
   spec furthest = max(left.tick(), (old @earlier)?.tick() else 0)
   claim if @earlier is some(kept) { kept.tick() == furthest > 0 } else { furthest == 0 }
 
-  if @is_furthest() { @earlier = @current }
+  // The new try is free of any retry, but the one that's handed on is as it was.
+  spec source = if (old self).keeps_earlier() { Which.earlier } else { Which.current }
+  claim not @is_retried(:current)
+  claim if @earlier is not none { @is_retried(:earlier) == (old self).is_retried(source) }
+
+  handed: Which = if @is_furthest() { :current } else { :earlier }
+  if handed == :current { @earlier = @current }
+  @retried_before = if @retries > 0 or @retried_before == handed { :earlier } else { none }
   @current = Month(@current.seed)
   @retries = 0
   if @earlier is some(kept) and kept.tick() > 0 {
@@ -109,9 +129,13 @@ pub fn Tries.swap(edit self) {
   require @earlier is not none
   claim identical(some(@current), old @earlier) and identical(@earlier, some(old @current))
   claim @retries == old @retries and @landings == old @landings + [@current.tick()]
+  claim @is_retried(:current) == (old self).is_retried(:earlier)
+  claim @is_retried(:earlier) == (old self).is_retried(:current)
 
   kept = @earlier.take() else panic("there's an earlier try")
   @earlier = replace(edit @current, kept)
+  @retried_before =
+    @retried_before.map(which => if which == :current { Which.earlier } else { :current })
   @landings.push(@current.tick())
 }
 
@@ -133,9 +157,10 @@ pub fn Tries.lead(self) -> Int? {
 pub fn Tries.score(self) -> Score? {
   spec alive = @current.sea.swarm.counts.sum()
   claim (result is not none) == (@current.soundings.size > 28 * 240 and alive >= 10_000_000)
-  claim if result is some(:without_retries(count)) { @retries == 0 and count == alive }
-  claim if result is some(:with_retries(count)) { @retries > 0 and count == alive }
+  claim if result is some(:without_retries(count)) { not @is_retried(:current) and count == alive }
+  claim if result is some(:with_retries(count)) { @is_retried(:current) and count == alive }
 
   if not @current.is_over() or @current.has_scattered() { return none }
-  if @retries == 0 { :without_retries(@current.alive()) } else { :with_retries(@current.alive()) }
+  if @retries > 0 or @retried_before == :current { return :with_retries(@current.alive()) }
+  :without_retries(@current.alive())
 }

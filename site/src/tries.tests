@@ -112,3 +112,32 @@ test "going back in a month that was handed a try keeps the furthest, and is its
   expect tries.earlier?.alive() == 343_055_264 and tries.retries == 1
   expect tries.score() == some(:with_retries(343_055_264))
 }
+
+test "a retried try that's handed on stays out of the first record, and the new try doesn't" {
+  // It's left at its end, or a tick short to be finished in a later month.
+  (left_at, months) = (each(6720, 6719), each(1, 2))
+  var tries = Tries(played(3360, tick => by_the_clock(tick)))
+  tries.go_back(14)
+  play(edit tries, left_at, tick => by_the_clock(tick))
+  for _ in 0..months {
+    tries.start_over()
+    tries.swap()
+  }
+
+  play(edit tries, 6720, tick => by_the_clock(tick))
+  expect tries.retries == 0 and tries.score() == some(:with_retries(343_055_264))
+  tries.swap()
+  play(edit tries, 6720, tick => by_the_clock(tick))
+  expect tries.score() == some(:without_retries(343_055_264))
+}
+
+test "a try with no retry counts toward the first record, even once it has pushed out a retried one" {
+  var tries = Tries(slip_on_night_3(730))
+  tries.go_back(3)
+  tries.start_over()
+  play(edit tries, 731, tick => by_the_clock(tick))
+  tries.start_over()
+  tries.swap()
+  play(edit tries, 6720, tick => by_the_clock(tick))
+  expect tries.score() == some(:without_retries(343_055_264))
+}
