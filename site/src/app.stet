@@ -31,7 +31,7 @@ claim before GivenUp.remember(_, save) {
       and dialog.confirm(title: "Replace the saved month?") returned true)
 }
 
-// Going back and returning save at once, so the same goes for them.
+// Going back, returning and starting over save at once, so the same goes for them.
 claim before Tries.go_back(_, _) {
   Recording.is_part_of returned true
     or GivenUp.has returned true
@@ -39,6 +39,12 @@ claim before Tries.go_back(_, _) {
 }
 
 claim before Tries.swap(_) {
+  Recording.is_part_of returned true
+    or GivenUp.has returned true
+    or dialog.confirm(title: "Replace the saved month?") returned true
+}
+
+claim before Tries.start_over(_) {
   Recording.is_part_of returned true
     or GivenUp.has returned true
     or dialog.confirm(title: "Replace the saved month?") returned true

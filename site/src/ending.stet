@@ -65,9 +65,7 @@ view Actions() {
     <button class="primary" disabled={@is_too_soon} on.click={game.start(game.random_seed())}>
       "Try a new sea"
     </button>
-    <button disabled={@is_too_soon} on.click={game.start(game.current.seed)}>
-      "Play this sea again"
-    </button>
+    <button disabled={@is_too_soon} on.click={game.start_over()}>"Play this sea again"</button>
     <RetryButton is_too_soon={@is_too_soon}/>
     <button disabled={@is_too_soon} on.click={await save_chart()}>
       <Icon name={icons.download}/>"Save the chart"

@@ -31,6 +31,7 @@ fn chart_color(tab: BrowserTab, tick: Int, down: F64) -> TestColor {
 }
 
 test "the last noon ends the month, and a player who's still tapping doesn't skip the chart" {
+  set_time_limit(120s)
   tab = open_title(saved: json.encode(recording.record(played_by_the_clock(10, ticks: 6712))))
   tab.click("Carry on from night 28")
   tab.key_down("space")
@@ -47,7 +48,12 @@ test "the last noon ends the month, and a player who's still tapping doesn't ski
   wait(1s)
   tab.click("Play this sea again")
   expect text_of(tab, "#alive") == "1,000,000,000" and not is_ringing(tab)
-  expect tab.stored(:local, "month") == `{"seed":1,"spells":[0],"is_over":false}`
+
+  // The try that's handed on has the last eight ticks' call too.
+  var next = Tries(played_by_the_clock(10, ticks: 6712))
+  for _ in 0..8 { next.advance(:rise) }
+  next.start_over()
+  expect tab.stored(:local, "month") == save_of(next)
 }
 
 test "the chart shows the journeys, the losses by moonlight and the survivors" {

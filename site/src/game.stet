@@ -32,7 +32,7 @@ pub var pace = Pace.steady
 pub var tries = demonstration()
 pub live current = @tries.current
 
-// This changes at each retry and each return, when whatever was painted of the old try is stale.
+// This changes at each retry, return and handing on, when what was painted of the old try is stale.
 pub live landing_count = @tries.landings.size
 
 // How much of the next tick has passed.
@@ -92,6 +92,7 @@ pub fn first_seed() -> Seed {
   Seed.of(asked) else random_seed()
 }
 
+// Begins a month that's handed nothing, whatever its sea.
 pub action start(seed: Seed) {
   skip if running
 
@@ -99,6 +100,16 @@ pub action start(seed: Seed) {
   fresh = Tries(Month(seed))
   if not await may_replace_save(if @phase == :title { fresh } else { @tries }) { return }
   take_up(fresh)
+  save()
+}
+
+pub action start_over() {
+  skip if running
+
+  if not await may_replace_save(@tries) { return }
+  @tries.start_over()
+  @progress = 0.0
+  play()
   save()
 }
 

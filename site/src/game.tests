@@ -516,11 +516,17 @@ test "going back and returning don't ask about this tab's own play, even with no
 }
 
 test "a save that was once given up is asked about if another tab saves it again" {
-  earlier = `{"seed":1,"spells":[5],"is_over":false}`
+  set_time_limit(120s)
+
+  // The player agrees to lose it, or it's the month on the screen. Neither way hands it on.
+  (earlier, opener, starter) = each(
+    (`{"seed":1,"spells":[5],"is_over":false}`, "Begin a new month", "Replace it"),
+    (`{"seed":1,"spells":[4123],"is_over":true}`, "See your last chart", "Try a new sea"),
+  )
   tab = open_title(saved: earlier)
-  for button in ["Carry on from night 1", "Pause", "Start over", "Go back", "Pause"] {
-    tab.click(button)
-  }
+  tab.click(opener)
+  wait(1s)
+  for button in [starter, "Pause"] { tab.click(button) }
 
   tab.store(:local, "month", earlier)
   tab.click("Carry on")

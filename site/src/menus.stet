@@ -55,14 +55,13 @@ pub fn ignore_if_held(event: KeyEvent) {
 action start_over() {
   skip if running
 
-  detail = "This swarm and its chart will be lost."
   if await dialog.confirm(
     "Go back to night 1?",
-    detail: if game.tries.earlier is none { detail } else { "{detail} So will the earlier try." },
+    detail: "This begins a new month. Only the try that got furthest is kept, to play against.",
     accept: "Go back",
     is_destructive: true,
   ) {
-    game.start(game.current.seed)
+    game.start_over()
   }
 }
 

@@ -208,10 +208,10 @@ test "a retried month comes home to its own record, and the next month starts wi
   expect text_of(tab, "#best") == "343,055,264" and text_of(tab, "#best-with-retries") == home
 
   tab.click("Play this sea again")
-  expect tab.stored(:local, "month") == `{"seed":1,"spells":[0],"is_over":false}`
-  expect text_of(tab, "#lead") == ""
+  expect saved_month(tab).spells == [0] and saved_month(tab).retries?.count == 0
+  expect text_of(tab, "#lead") == "Level"
   tab.click("Pause")
-  expect not tab.is_visible("Return to the earlier try")
+  expect text_of(tab, "#earlier") == "It came home after night 28, with 343,055,264 shrimp."
 }
 
 test "the try that got furthest outlasts a second retry and a reload, and returning swaps the two" {
@@ -311,13 +311,16 @@ test "returning from one chart to another shows only the other's picture and tab
   }
 }
 
-test "starting over forgets the retries and the earlier try" {
+test "starting over forgets the retries, and says that it keeps the try that got furthest" {
   tab = carry_on_from(two_tries(played(200, _ => true), played(5, _ => false)))
   tab.click("Start over")
-  expect tab.is_visible("This swarm and its chart will be lost. So will the earlier try.")
+  expect tab.is_visible(
+    "This begins a new month. Only the try that got furthest is kept, to play against."
+  )
   tab.click("Go back")
-  expect tab.stored(:local, "month") == `{"seed":1,"spells":[0],"is_over":false}`
-  expect text_of(tab, "#lead") == ""
+  expect tab.stored(:local, "month")
+    == `{"seed":1,"spells":[0],"is_over":false,"retries":{"count":0,"earlier_spells":[0,200],"landings":[0,0],"retried_before":"earlier"}}`
+  expect text_of(tab, "#lead") == "Level"
 }
 
 test "it all fits a phone, whichever way it's held, and the gauge doesn't get in a thumb's way" {
