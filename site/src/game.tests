@@ -2,7 +2,8 @@ import json
 import random
 import test_tabs { BrowserTab, css, wait }
 import ./helpers {
-  carry_on_from, go_back, open_game, open_title, save_of, saved_month, slip_on_night_3, text_of,
+  carry_on_from, decline, go_back, open_game, open_paused_beside, open_title, save_of, saved_month,
+  slip_on_night_3, text_of,
 }
 
 with test_tabs
@@ -427,19 +428,6 @@ test "no way into play wipes a save unasked, even one that the tab hasn't heard 
   for button in clicks_after { tab.click(button) }
   tab.hide()
   expect tab.stored(:local, "month") == newer
-}
-
-fn open_paused_beside() -> BrowserTab {
-  tab = open_title()
-  tab.resize(390, 700)
-  tab.click(css("button.primary"))
-  tab.click("Pause")
-  tab
-}
-
-fn decline(tab: BrowserTab) {
-  expect tab.is_visible("Replace the saved month?")
-  tab.click("Cancel")
 }
 
 test "another tab's retry is asked about, and declining leaves both tabs as they were" {

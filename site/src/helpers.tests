@@ -53,6 +53,19 @@ pub fn carry_on_from(tries: Tries) -> BrowserTab {
   tab
 }
 
+pub fn open_paused_beside() -> BrowserTab {
+  tab = open_title()
+  tab.resize(390, 700)
+  tab.click(css("button.primary"))
+  tab.click("Pause")
+  tab
+}
+
+pub fn decline(tab: BrowserTab) {
+  expect tab.is_visible("Replace the saved month?")
+  tab.click("Cancel")
+}
+
 pub fn go_back(tab: BrowserTab, night: Int) {
   tab.click("Try a night again")
   tab.type("Night", "Night {night}")
@@ -87,6 +100,13 @@ pub fn is_ringing(tab: BrowserTab) -> Bool { tab.name_of(css("#sea")).contains("
 pub fn sea_color(tab: BrowserTab, hours: F64, meters: F64) -> TestColor {
   height = tab.bounding_box(css("#sea")).height
   tab.color_at(css("#sea"), 480.0 + 32.0 * hours, height * (0.16 + 0.84 * meters / 300.0))
+}
+
+// Whether the earlier try's line passes within a few meters of a point. The gold of the dots has
+// more green than blue, and the blue has more green than red.
+pub fn has_line_at(tab: BrowserTab, hours: F64, meters: F64) -> Bool {
+  colors = List.filled_by(7, i => sea_color(tab, hours, meters + 0.5 * F64(i - 3)))
+  colors.any(color => color.r > color.g + 15 and color.b > color.g + 15)
 }
 
 pub fn text_of(tab: BrowserTab, selector: Str) -> Text { tab.texts(css(selector)).join("|") }

@@ -1,7 +1,7 @@
 import test_tabs { BrowserTab, TestColor, becomes_true, css, wait }
 import ./helpers {
-  by_the_clock, carry_on_from, go_back, is_ringing, open_game, played, ring, save_of, saved_month,
-  sea_color, slip_on_night_3, tap_with, text_of,
+  by_the_clock, carry_on_from, go_back, has_line_at, is_ringing, open_game, played, ring, save_of,
+  saved_month, slip_on_night_3, tap_with, text_of,
 }
 import ./month { Month }
 import ./threads
@@ -157,13 +157,6 @@ test "a silent night 14 is ahead at its end, and behind a night later" {
   expect text_of(tab, "#lead") == "14,123,587 ahead"
   ring(tab, 3360, 3600, tick => by_the_clock(tick))
   expect text_of(tab, "#lead") == "57,202,344 behind"
-}
-
-// Whether the earlier try's line passes within a few meters of a point. The gold of the dots has
-// more green than blue, and the blue has more green than red.
-fn has_line_at(tab: BrowserTab, hours: F64, meters: F64) -> Bool {
-  colors = List.filled_by(7, i => sea_color(tab, hours, meters + 0.5 * F64(i - 3)))
-  colors.any(color => color.r > color.g + 15 and color.b > color.g + 15)
 }
 
 test "an unbroken line follows the earlier swarm's middle, behind and ahead, to its last tick" {
