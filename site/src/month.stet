@@ -165,6 +165,13 @@ pub fn Month.advance(edit self, call: Call) {
   if next % ticks_per_day == 0 { @noons.push(@sea) }
 }
 
+// A claim can't make a call that edits, so it names a month's next tick by this.
+pub spec fn Month.advanced(self, call: Call) -> Month {
+  var moved = copy self
+  moved.advance(call)
+  moved
+}
+
 // Forgets all that has happened since a night's opening noon.
 pub fn Month.rewind(edit self, night: Night) {
   require noon_before(night) <= @tick()

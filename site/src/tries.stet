@@ -53,6 +53,9 @@ pub fn Tries.advance(edit self, call: Call) {
   // Play changes only the try that the player is in.
   claim identical(self, Tries { ..old self, current: @current })
 
+  // That try moves on just as it would alone, so the earlier one has no effect on the sea.
+  claim identical(@current, (old @current).advanced(call))
+
   @current.advance(call)
 }
 
@@ -163,4 +166,19 @@ pub fn Tries.score(self) -> Score? {
   if not @current.is_over() or @current.has_scattered() { return none }
   if @retries > 0 or @retried_before == :current { return :with_retries(@current.alive()) }
   :without_retries(@current.alive())
+}
+
+// Starting over and returning is no way to pass a retried month off as one with no retry.
+pub proof fn retries_are_not_washed_away(retried: Tries, call: Call) {
+  require retried.retries > 0
+  claim score_on_returning(retried, call) is not some(:without_retries(_))
+}
+
+fn score_on_returning(left: Tries, call: Call) -> Score? {
+  var next = copy left
+  next.start_over()
+  if next.earlier is none { return none }
+  next.swap()
+  next.advance(call)
+  next.score()
 }
