@@ -29,6 +29,9 @@ body { background: var(--abyss) }
 h1, h2 { margin: 0; font-weight: 400 }
 dt { color: var(--muted-foreground); font-size: 0.75rem; font-weight: 400; letter-spacing: 0.04em }
 
+/* Without its margin, a question's title would overlap the detail below it. */
+dialog > h2 { margin-bottom: 1rem }
+
 .hunted { color: var(--blood) }
 .starved { color: var(--famine) }
 
