@@ -42,3 +42,45 @@ Each of these follows README.md, and I saw each happen.
 ### What's called proved
 
 README.md said that it's proved that a save "can be replaced only if" the month holds it or the player agrees. The claims say only that a check passed before play began, and none covers the writing of the save. In a copy, I made "Carry on" write over the save before it checked, and asked again about a save that had been given up. All 175 claims were still proved. README.md now says which part is proved.
+
+## 2027-01-08, second review, at e1a8363
+
+I drove the built page in Chromium, and looked where the review above didn't. The code hasn't changed since, so I didn't try its bugs again, and mine are numbered on from them.
+
+These showed nothing wrong:
+
+- Twenty months in seas 2, 42, 777, 5000 and 9999, ten of which scattered, one just at noon. Every figure in the table matched a separate model of the sea, which was given the same clouds and patches.
+- "Safe in the deep", under random ringing in 60 seas. Keeping still then lost one shrimp at most, in 1,096 tries.
+- The saved picture in both layouts, and when the bell's sound starts and stops. I counted its notes, and didn't listen.
+- Storage that's blocked outright, Back to a page that the browser had kept, and the keys after a click outside the sea.
+- Double clicks, a lone finger's double taps, a pinch that begins on a button, and ending a month in windows from 20 by 20 to 3840 by 2160. Thirty retries and returns of a whole month didn't grow the memory.
+
+### Bugs, worst first
+
+**4. Under a resting thumb, a double tap on "Try a night again" counts a retry that the player never confirmed.**
+
+- Input: On a touch screen of 390 by 844, ring by the clock in sea 1 to tick 6500, on night 28. Keep a thumb on the sea, and tap Pause with a second finger. With that finger, tap the left end of "Try a night again" twice, 0.15 seconds apart.
+- Right answer: "Which night?" opens and waits, as it does for the same two taps with no thumb down, and for a double click. Only confirming counts a retry, and a retry can't be undone.
+- What happened: The second tap pressed "Go back to night 27", which had just appeared there, and the retry was saved. I returned to the earlier try and finished it. It said "343,055,264 came home with 1 retry", and didn't set "Most you've brought home". In a pause, the two buttons overlapped on 10 of the 11 screen sizes that I tried by touch.
+
+**5. After the browser resets its graphics, the chart stays blank, and "Save the chart" saves an empty picture.**
+
+- Input: Show a finished chart, with the canvas drawn by the GPU process. Have that process restart, as a driver's reset would. I used DevTools' `Browser.crashGpuProcess`, and the browser then restored the canvas. Choose "Save the chart".
+- Right answer: The chart comes back, as the sea does in play, and the picture shows it.
+- What happened: The chart stayed an empty frame, even after the window was resized a little. Every pixel of supper-sea-1.png was transparent, and there was no warning. In mid-month, the strip lost all of its nights and moons but the night being played.
+
+**6. A saved chart can be named for the wrong sea.**
+
+- Input: On sea 1's chart, choose "Save the chart", and then "Try a new sea" before the download begins. That took a gap of 0.2 seconds at full speed, and a whole second did it with the processor slowed four times.
+- Right answer: supper-sea-1.png.
+- What happened: Sea 1's chart was saved as supper-sea-1197.png, after the new sea. The picture itself was right.
+
+**7. The mouse's right button hides a press or a release of the left.**
+
+- Input: In a new month, press the right button on the sea. After 10 ticks press the left, and after 10 more let go of the right. Hold the left for another 50.
+- Right answer: 60 ticks of call. The ticket says that every press reaches the next tick, and that no tick carries a call that the player didn't make.
+- What happened: The save had no call at all. The other way round, I let go of the left after 10 ticks while the right was down, and the bell rang on for 50 more, until the right was let go.
+
+### For the owner to decide
+
+- **Following the advice starves the swarm.** A player who rings only at "Hold now", and lets go at the first warning, scattered in each of seas 1 to 12, on nights 22 to 27. They were told to ring only 5 to 12 times in the month. Once the swarm is starving, "Steer them into the green" takes the place of "Hold now" day and night, as README.md says that it should. Should it also say when to ring?
