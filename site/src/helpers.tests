@@ -17,6 +17,8 @@ pub fn played(ticks: Int, rings: fn(Int) -> Bool) -> Month {
 // From 16:00 to 02:00.
 pub fn by_the_clock(tick: Int) -> Bool { 40 <= tick % 240 < 140 }
 
+pub fn month_by_the_clock() -> Month { played(6720, tick => by_the_clock(tick)) }
+
 // The bell rings by the clock, but goes on until 06:00 on night 3.
 pub fn slip_on_night_3(ticks: Int) -> Month {
   played(ticks, tick => by_the_clock(tick) or 620 <= tick < 660)
@@ -85,6 +87,25 @@ pub fn ring(tab: BrowserTab, from: Int, to: Int, rings: fn(Int) -> Bool) {
   if is_down { tab.key_up("space") }
 }
 
+// Plays on in the page's own save, which is quicker than the page, and carries on from there.
+pub fn skip_to(tab: BrowserTab, until: Int, rings: fn(Int) -> Bool) {
+  tab.click("Pause")
+  var tries = saved_month(tab).replay_tries()
+  for tick in tries.current.tick()..until {
+    tries.advance(if rings(tick) { :rise } else { :sink })
+  }
+
+  tab.store(:local, "month", save_of(tries))
+  tab.reload()
+  tab.click(css("button.primary"))
+}
+
+// The page plays the last five ticks, and the chart's buttons then need a second.
+pub fn come_home(tab: BrowserTab, rings: fn(Int) -> Bool) {
+  skip_to(tab, 6715, rings)
+  wait(1250ms)
+}
+
 pub fn tap_with(tab: BrowserTab, button: Str, finger: Int) {
   tab.finger_down(button, 10.0, 10.0, finger: finger)
   tab.finger_up(finger: finger)
@@ -113,4 +134,8 @@ pub fn text_of(tab: BrowserTab, selector: Str) -> Text { tab.texts(css(selector)
 
 pub fn figure(tab: BrowserTab, selector: Str) -> Int {
   text_of(tab, selector).replace(",", "").to_int() else panic("it isn't a number")
+}
+
+pub fn records(tab: BrowserTab) -> (Text, Text) {
+  (text_of(tab, "#best"), text_of(tab, "#best-with-retries"))
 }

@@ -1,9 +1,9 @@
 import test_tabs { BrowserTab, becomes_true, css, wait }
 import ./helpers {
-  by_the_clock, carry_on_from, decline, go_back, has_line_at, open_game, open_paused_beside,
-  open_title, played, ring, save_of, saved_month, silent_on_night_14, slip_on_night_3, text_of,
+  by_the_clock, carry_on_from, come_home, decline, go_back, has_line_at, month_by_the_clock,
+  open_game, open_paused_beside, open_title, played, records, skip_to, save_of, saved_month,
+  silent_on_night_14, slip_on_night_3, text_of,
 }
-import ./month { Month }
 import ./threads
 import ./tries { Tries }
 
@@ -11,33 +11,8 @@ with test_tabs
 
 const best_month = "It came home after night 28, with 343,055,264 shrimp."
 
-fn month_by_the_clock() -> Month { played(6720, tick => by_the_clock(tick)) }
-
-// Plays on in the page's own save, which is quicker than the page, and carries on from there.
-fn skip_to(tab: BrowserTab, until: Int, rings: fn(Int) -> Bool) {
-  tab.click("Pause")
-  var tries = saved_month(tab).replay_tries()
-  for tick in tries.current.tick()..until {
-    tries.advance(if rings(tick) { :rise } else { :sink })
-  }
-
-  tab.store(:local, "month", save_of(tries))
-  tab.reload()
-  tab.click(css("button.primary"))
-}
-
-// The page plays the last five ticks, and the chart's buttons then need a second.
-fn come_home(tab: BrowserTab, rings: fn(Int) -> Bool) {
-  skip_to(tab, 6715, rings)
-  wait(1250ms)
-}
-
 fn start_over(tab: BrowserTab) {
   for button in ["Start over", "Go back"] { tab.click(button) }
-}
-
-fn records(tab: BrowserTab) -> (Text, Text) {
-  (text_of(tab, "#best"), text_of(tab, "#best-with-retries"))
 }
 
 // A swarm that's rung by the clock is on its way up at 20:00.
