@@ -145,15 +145,24 @@ pub action return_to_earlier() {
   save()
 }
 
-// Asks the player, unless all that's saved is part of `known`.
+// Asks the player, unless all that's saved is part of `known`. Other tabs can save during any
+// question, so this has to be the last one that its caller asks.
 fn may_replace_save(known: Tries) -> Bool {
-  // A tab that was frozen in the background hasn't heard of what the others have saved.
+  loop {
+    latest = stored_save()
+    if @given_up.has(latest) { return true }
+    if not (latest.is_part_of(known) or await ask_to_replace(latest)) { return false }
+    if stored_save() == latest {
+      @given_up.remember(latest)
+      return true
+    }
+  }
+}
+
+// A tab that was frozen in the background hasn't heard of what the others have saved.
+fn stored_save() -> Recording {
   @stored_month.read_again()
-  latest = @stored_month.value
-  if @given_up.has(latest) { return true }
-  is_free = latest.is_part_of(known) or await ask_to_replace(latest)
-  if is_free { @given_up.remember(latest) }
-  is_free
+  @stored_month.value
 }
 
 fn ask_to_replace(latest: Recording) -> Bool {
