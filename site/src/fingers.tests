@@ -1,5 +1,8 @@
-import test_tabs { BrowserTab, css, wait }
-import ./helpers { is_ringing, open_game, open_title, saved_month, tap_with, text_of }
+import test_tabs { BrowserTab, css, open_blank_tab, wait }
+import ./helpers {
+  by_the_clock, is_ringing, open_game, open_title, played, save_of, saved_month, tap_with, text_of,
+}
+import ./tries { Tries }
 
 with test_tabs
 
@@ -102,4 +105,65 @@ test "lifting a thumb doesn't press a button that has appeared under it" {
   tab.finger_move(button, 10.0, 10.0)
   tab.finger_up()
   expect tab.is_visible(button)
+}
+
+// A point in the window.
+data Spot { x: F64, y: F64 }
+
+fn spot_in(tab: BrowserTab, target: Str, x: F64, y: F64) -> Spot {
+  box = tab.bounding_box(target)
+  Spot { x: box.x + x, y: box.y + y }
+}
+
+// It lands on whatever is there by now.
+fn tap_at(tab: BrowserTab, spot: Spot, finger: Int) {
+  layers = ["main > dialog", ".night-choice", "dialog", "main"].map(layer => css(layer))
+  top = layers.first_where(layer => tab.count(layer) > 0) else panic("the page has a main")
+  box = tab.bounding_box(top)
+  tab.finger_down(top, spot.x - box.x, spot.y - box.y, finger: finger)
+  tab.finger_up(finger: finger)
+}
+
+fn open_on_a_phone(tries: Tries) -> BrowserTab {
+  tab = open_blank_tab()
+  tab.add_touch_screen()
+  tab.resize(390, 844)
+  tab.set_frame_rate(4)
+  tab.store(:local, "month", save_of(tries))
+  tab.visit("/?sea=1")
+  tab.tap(css("button.primary"))
+  tab
+}
+
+test "under a thumb, a double tap on \"Try a night again\" doesn't go back, and a later tap does" {
+  set_time_limit(120s)
+  tab = open_on_a_phone(Tries(played(6500, tick => by_the_clock(tick))))
+  tab.finger_down(css("#sea"), 100.0, 300.0)
+  tap_with(tab, "Pause", finger: 2)
+  wait(1s)
+  spot = spot_in(tab, "Try a night again", 8.0, 20.0)
+  tap_at(tab, spot, finger: 2)
+  wait(150ms)
+  tap_at(tab, spot, finger: 2)
+  expect saved_month(tab).retries is none and tab.is_visible("Which night?")
+
+  wait(1s)
+  tap_at(tab, spot, finger: 2)
+  expect saved_month(tab).retries?.count == 1 and text_of(tab, "#night") == "Night 27 of 28"
+}
+
+test "quick taps on the night's arrows each count" {
+  set_time_limit(120s)
+  finger = each(1, 2)
+  tab = open_on_a_phone(Tries(played(1300, tick => by_the_clock(tick))))
+  if finger == 2 { tab.finger_down(css("#sea"), 100.0, 300.0) }
+  for button in ["Pause", "Try a night again"] { tap_with(tab, button, finger: finger) }
+  for (button, taps, night) in [("Previous night", 4, "2"), ("Next night", 3, "5")] {
+    for _ in 0..taps {
+      wait(100ms)
+      tap_with(tab, button, finger: finger)
+    }
+
+    expect tab.value("Night") == night
+  }
 }
