@@ -118,3 +118,11 @@ test "whichever button asks, the save goes only if it's the one that was agreed 
   tab.hide()
   expect saved_month(tab).seed != stored + 10
 }
+
+test "a double click on \"Replace it\" doesn't agree to the second question too" {
+  tab = open_title(saved: other_save(0))
+  tab.click("Begin a new month")
+  tab.store(:local, "month", other_save(1))
+  tab.double_click("Replace it")
+  expect asks_about(tab, 2, sea: 11) and tab.stored(:local, "month") == other_save(1)
+}

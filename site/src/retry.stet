@@ -41,6 +41,7 @@ view NightChoice(on.answer: Night?) {
         <button
           class="icon"
           aria-label="Previous night"
+          data-allow-double-press=""
           disabled={@night == 1}
           on.click={@night -= 1}
         >
@@ -52,6 +53,7 @@ view NightChoice(on.answer: Night?) {
         <button
           class="icon"
           aria-label="Next night"
+          data-allow-double-press=""
           disabled={@night == @offers.size}
           on.click={@night += 1}
         >
