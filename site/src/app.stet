@@ -50,6 +50,18 @@ claim before Tries.start_over(_) {
     or dialog.confirm(title: "Replace the saved month?") returned true
 }
 
+// No new month drops the unfinished try that the player left for a chart, unless they give it up.
+claim before Tries.start_over(_) {
+  Tries.try_at_risk(hands_on: true) returned none
+    or dialog.confirm(title: "Give up your unfinished try?") returned true
+}
+
+claim before game.take_up(_) {
+  Recording.replay_tries called
+    or Tries.try_at_risk(hands_on: false) returned none
+    or dialog.confirm(title: "Give up your unfinished try?") returned true
+}
+
 // A try that has been in a month with a retry never sets "Most you've brought home".
 claim before game.raise_best(alive) { Tries.score returned some(:without_retries(alive)) }
 

@@ -93,3 +93,22 @@ test "a save from before handing on opens with its retry, and is saved again jus
   expect (played.current.tick(), played.earlier?.tick(), played.retries) == (245, some(300), 1)
   expect json.encode(record_tries(played)) == text
 }
+
+test "a try is at risk only on a chart that was reached by returning from it, even after a reload" (
+  steps: [(Step, Bool); 6],
+) {
+  // A swarm that's always called up scatters within eight nights.
+  var played = Tries(Month(1)), has_left_a_try = false
+  for (step, plays_to_the_end) in steps {
+    (was_over, tick) = (played.current.is_over(), played.current.tick())
+    if take_step(edit played, step) {
+      has_left_a_try = step is :swap and played.current.is_over() and not was_over and tick > 0
+    }
+
+    while plays_to_the_end and not played.current.is_over() { played.advance(:rise) }
+    expect (played.try_at_risk(false) is not none) == has_left_a_try
+  }
+
+  reloaded = json.decode<Recording>(json.encode(record_tries(played))).replay_tries()
+  expect (reloaded.try_at_risk(false) is not none) == has_left_a_try
+}

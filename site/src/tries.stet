@@ -101,6 +101,11 @@ pub fn Tries.start_over(edit self) {
   claim not @is_retried(:current)
   claim if @earlier is not none { @is_retried(:earlier) == (old self).is_retried(source) }
 
+  // A try that a new sea would drop is handed on, unless it's at risk here too.
+  claim if (old self).try_at_risk(false) is not none {
+    ((old self).try_at_risk(true) is none) == identical(@earlier, old @earlier)
+  }
+
   handed: Which = if @is_furthest() { :current } else { :earlier }
   if handed == :current { @earlier = @current }
   @retried_before = if @retries > 0 or @retried_before == handed { :earlier } else { none }
@@ -135,11 +140,30 @@ pub fn Tries.swap(edit self) {
   claim @is_retried(:current) == (old self).is_retried(:earlier)
   claim @is_retried(:earlier) == (old self).is_retried(:current)
 
+  // Leaving an unfinished try that has a tick for a chart puts it at risk, and no other return
+  // does.
+  claim (@try_at_risk(false) is not none)
+    == (@current.is_over() and not (old @current).is_over() and (old @current).tick() > 0)
+
   kept = @earlier.take() else panic("there's an earlier try")
   @earlier = replace(edit @current, kept)
   @retried_before =
     @retried_before.map(which => if which == :current { Which.earlier } else { :current })
   @landings.push(@current.tick())
+}
+
+// The unfinished try that the player left for this chart, if a new month would drop it. Play moves
+// on from a landing, so a month that's over at its last one was reached by returning.
+pub fn Tries.try_at_risk(self, hands_on: Bool) -> read Month? {
+  claim never panics
+  claim terminates
+  claim if result is some(left) { identical(some(left), @earlier) }
+
+  left = try @earlier
+  has_returned = @current.is_over() and @landings.last() == @current.tick()
+  if not has_returned or left.is_over() or left.tick() == 0 { return none }
+  if hands_on and not @is_furthest() { return none }
+  left
 }
 
 // How many more are alive than at this tick of the earlier try, if that got so far.
