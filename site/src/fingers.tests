@@ -2,7 +2,8 @@ import json
 import random
 import test_tabs { BoundingBox, BrowserTab, css, open_blank_tab, wait }
 import ./helpers {
-  by_the_clock, is_ringing, open_game, open_title, played, save_of, saved_month, tap_with, text_of,
+  back_from, by_the_clock, is_ringing, open_game, open_title, played, save_of, saved_month,
+  tap_with, text_of,
 }
 import ./recording { Recording }
 import ./tries { Tries }
@@ -201,7 +202,7 @@ test "no double tap answers the question that its first tap opened, wherever the
   replacing = "Replace the saved month?"
 
   paused = Tries(played(5, _ => false))
-  scattered = Tries(played(6720, _ => true))
+  scattered = back_from(5)
 
   // Each has a month, the buttons that lead to a question, the question, and the way to agree.
   ways: List<(Tries, List<Text>, Text, Text)> = [
@@ -210,6 +211,7 @@ test "no double tap answers the question that its first tap opened, wherever the
     (paused, ["Start over", "Go back"], replacing, "Replace it"),
     (paused, ["Carry on", "Replace it"], replacing, "Replace it"),
     (scattered, ["Try a night again"], "Which night?", css(".night-choice .primary")),
+    (scattered, ["Play this sea again"], "Give up your unfinished try?", "Give it up"),
   ]
 
   way = each(0..ways.size)

@@ -6,6 +6,7 @@ import widgets/dialog
 import ./advice
 import ./calendar { Night, ticks_per_day }
 import ./given_up { GivenUp }
+import ./logbook
 import ./month { Month, Seed }
 import ./recording { Recording }
 import ./signal { Call }
@@ -96,6 +97,8 @@ pub fn first_seed() -> Seed {
 pub action start(seed: Seed) {
   skip if running
 
+  if not await may_drop_try(hands_on: false) { return }
+
   // The month that's on the screen has been given up already, but the title shows none.
   fresh = Tries(Month(seed))
   if not await may_replace_save(if @phase == :title { fresh } else { @tries }) { return }
@@ -106,6 +109,7 @@ pub action start(seed: Seed) {
 pub action start_over() {
   skip if running
 
+  if not await may_drop_try(hands_on: true) { return }
   if not await may_replace_save(@tries) { return }
   @tries.start_over()
   @progress = 0.0
@@ -143,6 +147,17 @@ pub action return_to_earlier() {
   if @current.is_over() { return finish() }
   enter(:paused)
   save()
+}
+
+// Asks the player, if a new month would drop the unfinished try that they left for this chart.
+fn may_drop_try(hands_on: Bool) -> Bool {
+  left = @tries.try_at_risk(hands_on) else return true
+  await dialog.confirm(
+    "Give up your unfinished try?",
+    detail: logbook.stopping_place(left),
+    accept: "Give it up",
+    is_destructive: true,
+  )
 }
 
 // Asks the player, unless all that's saved is part of `known`. Other tabs can save during any

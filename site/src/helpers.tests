@@ -28,6 +28,15 @@ pub fn silent_on_night_14() -> Month {
   played(6720, tick => by_the_clock(tick) and not (3120 <= tick < 3360))
 }
 
+// The swarm scattered at tick 1709, and the player has returned to that chart from a later try.
+pub fn back_from(ticks: Int) -> Tries {
+  var tries = Tries(played(6720, _ => true))
+  tries.start_over()
+  for tick in 0..ticks { tries.advance(if by_the_clock(tick) { :rise } else { :sink }) }
+  tries.swap()
+  tries
+}
+
 pub fn save_of(tries: Tries) -> Text { json.encode(recording.record_tries(tries)) }
 
 // An hour of the game is half a second. At four frames a second, each frame is five ticks.

@@ -1,7 +1,7 @@
 // Leaving a chart while the other try is unfinished.
 import test_tabs { BrowserTab, css, wait }
 import ./helpers {
-  by_the_clock, carry_on_from, come_home, decline, go_back, played, save_of, saved_month,
+  back_from, by_the_clock, carry_on_from, come_home, decline, go_back, played, save_of, saved_month,
   silent_on_night_14, skip_to, text_of,
 }
 import ./tries { Tries }
@@ -62,4 +62,31 @@ test "a chart that was played to asks nothing, though the earlier try is unfinis
   expect text_of(tab, "#earlier").starts_with("It stopped on night 4")
   tab.click(new_months[each(0..2)])
   expect not tab.is_visible(question) and saved_month(tab).spells == [0]
+}
+
+test "a button asks only if it would drop the try, and the try has a tick" {
+  set_time_limit(180s)
+  (ticks, button, asks) = each(
+    (0, "Try a new sea", false),
+    (1708, "Play this sea again", true),
+    (1709, "Play this sea again", false),
+    (1709, "Try a new sea", true),
+  )
+  tab = carry_on_from(back_from(ticks))
+  tab.click(button)
+  expect (tab.is_visible(question), tab.is_visible(css("#sea"))) == (asks, not asks)
+}
+
+test "giving the try up doesn't give up what another tab has saved meanwhile" {
+  set_time_limit(120s)
+  tab = carry_on_from(back_from(5))
+  newer = save_of(back_from(6))
+  for button in new_months {
+    tab.store(:local, "month", save_of(back_from(5)))
+    tab.click(button)
+    tab.store(:local, "month", newer, is_heard: false)
+    tab.click("Give it up")
+    decline(tab)
+    expect tab.stored(:local, "month") == newer and tab.is_visible(css("#chart"))
+  }
 }
