@@ -1,4 +1,5 @@
 // The two records, with other tabs and with no room to store them.
+import random
 import test_tabs { BrowserTab, css, wait }
 import ./helpers { by_the_clock, carry_on_from, open_title, played, records, save_of, text_of }
 import ./month { Month }
@@ -76,4 +77,46 @@ test "a record is stored once there's room, whether the player plays on or leave
   tab.set_storage_full(false)
   if each(false, true) { tab.hide() } else { tab.click("Play this sea again") }
   expect tab.stored(:local, "best") == "343055264"
+}
+
+fn in_words(record: Int) -> Text {
+  if record == 0 { "" } else { record.with_commas() }
+}
+
+test "each chart shows the highest that's been reached or stored, and stores it or says so" {
+  set_time_limit(240s)
+
+  // The two tries count toward the first record, the second, or one each.
+  (seed, retries, retried) = each((1, 0, none), (2, 1, none), (3, 0, some(Which.earlier)))
+  tab = two_months(2, 1, retries: retries, retried: retried)
+  tab.set_frame_rate(1)
+  keys: List<Text> = ["best", "best_with_retries"]
+  var dice = random.new(seed), reached = [0, 0], stored = [0, 0]
+  for chart in 0..8 {
+    is_full = chart == 0 or dice.below(3) == 0
+    tab.set_storage_full(is_full)
+
+    // Another tab may have raised either record, and this one may not have heard.
+    for which, key in keys {
+      if dice.below(2) == 0 { continue }
+      stored[which] += 1 + dice.below(100_000_000)
+      tab.store(:local, key, "{stored[which]}", is_heard: dice.below(2) == 0)
+    }
+
+    if chart > 0 { tab.click("Return to the earlier try") }
+    if chart < 2 {
+      finish(tab)
+      which = if retries > 0 or (chart == 1 and retried is not none) { 1 } else { 0 }
+      reached[which] = max(reached[which], [214_856_302, 305_566_838][chart])
+    }
+
+    wait(1s)
+    highest = [max(reached[0], stored[0]), max(reached[1], stored[1])]
+    if not is_full { stored = copy highest }
+    expect (chart, records(tab)) == (chart, (in_words(highest[0]), in_words(highest[1])))
+    expect keys.map(key => tab.stored(:local, key)?.to_int() else 0) == stored
+    expect says_unsaved(tab) or stored == highest
+    expect is_full or not says_unsaved(tab)
+    if tab.is_visible("Dismiss") and dice.below(2) == 0 { tab.click("Dismiss") }
+  }
 }
