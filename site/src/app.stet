@@ -2,6 +2,7 @@ import browser
 import icons { Icon }
 import widgets/dialog
 import ./bell { SoundButton }
+import ./best
 import ./ending { Ending }
 import ./fingers
 import ./game
@@ -63,7 +64,9 @@ claim before game.take_up(_) {
 }
 
 // A try that has been in a month with a retry never sets "Most you've brought home".
-claim before game.raise_best(alive) { Tries.score returned some(:without_retries(alive)) }
+claim before best.raise_without_retries(alive) {
+  Tries.score returned some(:without_retries(alive))
+}
 
 view Page() {
   <main

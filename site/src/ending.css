@@ -15,6 +15,8 @@ h1 { font-size: clamp(1.9rem, 5vw, 3.4rem); line-height: 1.1; outline: none }
 .summary dl { display: flex; flex-wrap: wrap; gap: 0.5rem 2rem; margin: 0 }
 .summary dd { margin: 0; font-size: 1.15rem }
 
+.unsaved { width: 100%; margin: 0; color: var(--blood) }
+
 figure { margin: 0; border-radius: 0.75rem; outline: 1px solid var(--border); overflow: hidden }
 canvas { display: block; width: 100%; height: auto }
 

@@ -1,6 +1,7 @@
 // What's shown when the month is over.
 import browser
 import icons { Icon }
+import ./best
 import ./game
 import ./logbook
 import ./night_table { NightTable }
@@ -24,16 +25,23 @@ pub view Ending() {
         <div>
           <dt>"Starved"</dt><dd class="starved">{game.current.sea.starved.with_commas()}</dd>
         </div>
-        if game.best > 0 {
-          <div><dt>"Most you’ve brought home"</dt><dd id="best">{game.best.with_commas()}</dd></div>
+        if best.without_retries > 0 {
+          <div>
+            <dt>"Most you’ve brought home"</dt>
+            <dd id="best">{best.without_retries.with_commas()}</dd>
+          </div>
         }
-        if game.best_with_retries > 0 {
+        if best.with_retries > 0 {
           <div>
             <dt>"Most with retries"</dt>
-            <dd id="best-with-retries">{game.best_with_retries.with_commas()}</dd>
+            <dd id="best-with-retries">{best.with_retries.with_commas()}</dd>
           </div>
         }
       </dl>
+      // The notice of a failed save doesn't come back once it's been dismissed.
+      if best.is_unsaved {
+        <p class="unsaved" role="alert">"Your record couldn’t be saved on this device."</p>
+      }
       <Actions/>
     </div>
     <figure>

@@ -4,6 +4,7 @@ import router
 import storage
 import widgets/dialog
 import ./advice
+import ./best
 import ./calendar { Night, ticks_per_day }
 import ./given_up { GivenUp }
 import ./logbook
@@ -63,12 +64,6 @@ live stored_month = storage.slot("month", empty_save)
 
 // A save that this tab was free to replace, until it has had the room to do so.
 var given_up = GivenUp.nothing()
-
-live saved_best = storage.slot("best", 0)
-pub live best = @saved_best.value
-
-live saved_best_with_retries = storage.slot("best_with_retries", 0)
-pub live best_with_retries = @saved_best_with_retries.value
 
 pub live call: Call = if @phase == :title {
   advice.obedient_call(@current)
@@ -214,19 +209,19 @@ pub fn pause() {
 
 fn finish() {
   enter(:finished)
-  save()
   match @tries.score() {
-    some(:without_retries(alive)) => raise_best(alive)
-    some(:with_retries(alive)) => @saved_best_with_retries.change(most => most = max(most, alive))
+    some(:without_retries(alive)) => best.raise_without_retries(alive)
+    some(:with_retries(alive)) => best.raise_with_retries(alive)
     none => {}
   }
-}
 
-pub fn raise_best(alive: Int) { @saved_best.change(most => most = max(most, alive)) }
+  save()
+}
 
 fn save() {
   @saved_month.set(recording.record_tries(@tries))
   if not @saved_month.has_failed { @given_up = GivenUp.nothing() }
+  best.save()
 }
 
 // A release may go unheard once the sea is covered or gone, so no hold outlasts a phase.
@@ -263,6 +258,9 @@ task pause_when_away {
   loop {
     await Window.wait_for(["blur", "visibilitychange"])
     pause()
+
+    // Room may have been made since a record failed to save, and the tab may be about to close.
+    best.save()
   }
 }
 

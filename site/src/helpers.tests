@@ -32,7 +32,10 @@ pub fn silent_on_night_14() -> Month {
 pub fn back_from(ticks: Int) -> Tries {
   var tries = Tries(played(6720, _ => true))
   tries.start_over()
-  for tick in 0..ticks { tries.advance(if by_the_clock(tick) { :rise } else { :sink }) }
+  for tick in 0..ticks {
+    tries.advance(if by_the_clock(tick) { :rise } else { :sink })
+  }
+
   tries.swap()
   tries
 }
