@@ -173,3 +173,34 @@ test "a swarm that's called safe loses under one in a million if the player keep
     played.advance(:sink)
   }
 }
+
+test "a swarm that's never rung for is told when to hold, though it's starving" {
+  hungry = "They’re starving. Steer them into the green."
+  hold_now = "They’re starving, and there’s dark water ahead. Hold now."
+  var month = Month(1)
+  for tick in 0..=381 {
+    told = advise(month, :sink)
+    if tick >= 217 {
+      expect (tick, told.words) == (tick, if 261 <= tick <= 380 { hold_now } else { hungry })
+      expect told.is_urgent
+    }
+
+    if tick == 300 { expect advise(month, :rise).words == hungry }
+    month.advance(:sink)
+  }
+}
+
+test "a player who does just as the advice says comes home" {
+  set_time_limit(120s)
+  seed = each(1..=12)
+  var month = Month(seed), call = Call.sink
+  while not month.is_over() {
+    words = advise(month, call).words
+    if words.contains("Hold now") { call = :rise }
+    if words.starts_with("Light ahead") or words.starts_with("Hunters are") { call = :sink }
+    month.advance(call)
+  }
+
+  expect not month.has_scattered()
+  if seed == 1 { expect month.alive() == 64_562_646 }
+}
