@@ -10,6 +10,7 @@ pub table Advice | words: Str                                         | is_urgen
   hunted         | "Hunters are in the swarm! Only the dark is safe." | true
   let_go         | "Light ahead. Let go now, so they have time to dive." | true
   starving       | "They’re starving. Steer them into the green."     | true
+  call_for_food  | "They’re starving, and there’s dark water ahead. Hold now." | true
   feeding        | "Supper! To hover, ring in pulses with only short gaps." | false
   passing        | "Your call is on its way down…"                    | false
   rising         | "They’ve heard you. Up they come."                 | false
@@ -35,14 +36,22 @@ pub fn advise(month: Month, call: Call) -> Advice {
   spec is_starving = 5 * month.sea.belly < hunger.full_belly
   claim (result == :hunted) == (20_000 * now.caught.sum() > now.alive)
   claim if is_starving {
-    result is :starving | :feeding | :hunted | :let_go
+    result is :starving | :call_for_food | :feeding | :hunted | :let_go
   } else {
-    result != :starving
+    result is not :starving | :call_for_food
   }
 
   // That other news can't hide hunger unless it's true.
   claim if result == :feeding { 5 * now.eaten > now.alive }
   claim if result == :let_go { call == :rise }
+
+  // However full or empty the bellies are, it says to hold just when the swarm is at rest with dark
+  // water ahead, unless there are hunters or a meal to tell of.
+  spec is_at_rest = call == :sink and month.sea.signal.heard_at(month.sea.swarm.middle()) == :sink
+  claim if result is not :hunted | :feeding {
+    (result is :call_now | :call_for_food)
+      == (is_at_rest and is_time_to_call(month) and not is_moon_in_the_way(month))
+  }
 
   // It calls the swarm safe only if nobody has just been caught, and no call is on its way to it.
   claim if result == :keep_still {
