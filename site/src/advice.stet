@@ -61,11 +61,18 @@ pub fn advise(month: Month, call: Call) -> Advice {
   }
 
   latest = month.soundings[month.tick()]
-  middle = month.sea.swarm.middle()
   if latest.caught.sum() > latest.alive / 20_000 { return :hunted }
   if call == :rise and not is_safe_to_call(month, 1) { return :let_go }
   if latest.eaten > latest.alive / 5 { return :feeding }
-  if latest.belly < hunger.starving_below { return :starving }
+
+  if_fed = advise_if_fed(month, call)
+  if latest.belly >= hunger.starving_below { return if_fed }
+  if if_fed == :call_now { :call_for_food } else { :starving }
+}
+
+// What to say when there's no danger, meal or hunger to tell of.
+fn advise_if_fed(month: Month, call: Call) -> Advice {
+  middle = month.sea.swarm.middle()
   if month.sea.signal.heard_at(middle) == :rise {
     if call == :sink { return :hushing }
     return if middle <= top_layer { :grazed } else { :rising }
@@ -81,7 +88,7 @@ pub fn advise(month: Month, call: Call) -> Advice {
     if month.sea.signal.heard_at(layer) == :rise { return :passing }
   }
 
-  if latest.caught.sum() > 0 { :sinking } else { :keep_still }
+  if month.at(month.tick()).caught.sum() > 0 { :sinking } else { :keep_still }
 }
 
 // The call of a timid player, who rings only when told to and lets go at the first warning.

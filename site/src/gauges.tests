@@ -1,5 +1,5 @@
 import test_tabs { css, wait }
-import ./helpers { figure, open_game, text_of }
+import ./helpers { figure, open_game, open_title, text_of }
 
 with test_tabs
 
@@ -28,4 +28,13 @@ test "a swarm that's held up past dawn is hunted" {
   expect text_of(tab, "#advice").contains("Hunters")
   expect figure(tab, "#hunted") > 100_000_000 and figure(tab, "#starved") == 0
   expect figure(tab, "#alive") + figure(tab, "#hunted") == 1_000_000_000
+}
+
+test "a starving swarm is told urgently when to hold, until the bell is held" {
+  tab = open_title(saved: `{"seed":1,"spells":[300],"is_over":false}`)
+  tab.click("Carry on from night 2")
+  urgent = "#advice.hunted"
+  expect text_of(tab, urgent) == "They’re starving, and there’s dark water ahead. Hold now."
+  tab.key_down("space")
+  expect text_of(tab, urgent) == "They’re starving. Steer them into the green."
 }
