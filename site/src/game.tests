@@ -39,6 +39,27 @@ test "a save that makes no sense is ignored" {
   expect text_of(tab, "#alive") == "1,000,000,000"
 }
 
+fn with_retries(count: Int) -> Text {
+  `{"seed":1,"spells":[40],"is_over":false,"retries":{"count":COUNT,"earlier_spells":[500],"landings":[0]}}`.replace(
+    "COUNT",
+    "{count}",
+  )
+}
+
+test "a save with an impossible count of retries is ignored" {
+  tab = open_title(saved: with_retries(9223372036854775807))
+  expect tab.texts(css(".title .row > button")) == ["Begin the month"]
+  tab.click("Begin the month")
+  expect saved_month(tab).retries is none
+}
+
+test "a save with a thousand retries carries on, and counts one more" {
+  tab = open_title(saved: with_retries(1000))
+  for button in ["Carry on from night 1", "Pause"] { tab.click(button) }
+  go_back(tab, 1)
+  expect saved_month(tab).retries?.count == 1001
+}
+
 test "the address chooses the sea, unless it names none that exists" {
   tab = open_title()
   tab.visit("/?sea=42")
