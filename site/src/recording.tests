@@ -112,3 +112,12 @@ test "a try is at risk only on a chart that was reached by returning from it, ev
   reloaded = json.decode<Recording>(json.encode(record_tries(played))).replay_tries()
   expect (reloaded.try_at_risk(false) is not none) == has_left_a_try
 }
+
+test "any save that opens can be played on, and is then saved as one that opens" (
+  saved: Recording,
+  steps: [Step; 4],
+) {
+  var played = json.decode<Recording>(json.encode(saved)).replay_tries()
+  for step in steps { _ = take_step(edit played, step) }
+  expect json.decode<Recording>(json.encode(record_tries(played))).replay_tries() == played
+}

@@ -61,6 +61,7 @@ pub fn Tries.advance(edit self, call: Call) {
 
 pub fn Tries.go_back(edit self, night: Night) {
   require noon_before(night) < @current.tick()
+  claim never panics
   claim @retries == old @retries + 1 and @landings == old @landings + [240 * (night - 1)]
   claim @current.soundings == (old @current).soundings[..240 * (night - 1) + 1]
   claim @current.seed == old @current.seed
