@@ -47,7 +47,7 @@ fn with_retries(count: Int) -> Text {
 }
 
 test "a save with an impossible count of retries is ignored" {
-  tab = open_title(saved: with_retries(9223372036854775807))
+  tab = open_title(saved: with_retries(each(9223372036854775807, 1_000_000_001, -1)))
   expect tab.texts(css(".title .row > button")) == ["Begin the month"]
   tab.click("Begin the month")
   expect saved_month(tab).retries is none
@@ -58,6 +58,18 @@ test "a save with a thousand retries carries on, and counts one more" {
   for button in ["Carry on from night 1", "Pause"] { tab.click(button) }
   go_back(tab, 1)
   expect saved_month(tab).retries?.count == 1001
+}
+
+test "the last retry that can be counted is saved, and no more is offered" {
+  set_time_limit(120s)
+  tab = open_title(saved: with_retries(999_999_999))
+  for button in ["Carry on from night 1", "Pause"] { tab.click(button) }
+  go_back(tab, 1)
+  tab.reload()
+  tab.click("Carry on from night 1")
+  wait(250ms)
+  tab.click("Pause")
+  expect saved_month(tab).retries?.count == 1_000_000_000 and tab.is_disabled("Try a night again")
 }
 
 test "the address chooses the sea, unless it names none that exists" {

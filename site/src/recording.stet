@@ -3,7 +3,7 @@ import json { Json }
 import ./calendar { Night, month_ticks }
 import ./month { Month, Seed }
 import ./signal { Call }
-import ./tries { Tries, Which }
+import ./tries { Tries, Which, most_retries }
 
 type Ticks = Int where 0 <= it <= month_ticks
 type RetryCount = Int where it >= 0
@@ -13,12 +13,15 @@ pub data Recording { seed: Seed, spells: List<Ticks>, is_over: Bool, retries: Re
 pub Recording is Json
 
 // What a month has besides the try that the player is in, once it has an earlier try.
-pub data Retries {
-  count: RetryCount,
-  earlier_spells: List<Ticks>,
-  landings: List<Int>,
-  retried_before: Which? = none,
+pub type Retries {
+  pub readonly count: RetryCount,
+  pub readonly earlier_spells: List<Ticks>,
+  pub readonly landings: List<Int>,
+  pub readonly retried_before: Which? = none,
 }
+  claim @count <= most_retries
+
+pub Retries is Json
 
 // The call that's made in each tick of some spells.
 spec fn calls_in(spells: [Ticks]) -> [Call] {

@@ -26,7 +26,7 @@ fn take_step(edit played: Tries, step: Step) -> Bool {
       for _ in 0..ticks { played.advance(call) }
       return false
     }
-    :go_back(choice) if nights > 0 => played.go_back(Int(choice) % nights + 1)
+    :go_back(choice) if played.can_go_back() => played.go_back(Int(choice) % nights + 1)
     :swap if played.earlier is not none => played.swap()
     :start_over => played.start_over()
     else => return false

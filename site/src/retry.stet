@@ -9,7 +9,7 @@ import ./menus { ignore_if_held }
 pub view RetryButton(is_too_soon: Bool = false) {
   var is_choosing = false
 
-  <button disabled={is_too_soon or game.current.tick() == 0} on.click={@is_choosing = true}>
+  <button disabled={is_too_soon or not game.tries.can_go_back()} on.click={@is_choosing = true}>
     "Try a night again"
   </button>
   if @is_choosing {

@@ -4,6 +4,9 @@ import ./calendar { Night, noon_before }
 import ./month { Month }
 import ./signal { Call }
 
+// Each retry adds to the save, so a browser has no room for a real month with nearly this many.
+pub const most_retries = 1_000_000_000
+
 pub type Which = current | earlier
 pub Which is Json
 
@@ -17,7 +20,7 @@ pub type Tries {
   // In a month with no retry of its own, the try that was handed on from a month that had one.
   pub readonly retried_before: Which?,
 }
-  claim @retries >= 0
+  claim 0 <= @retries <= most_retries
   claim if @earlier is none {
     @retries == 0 and @landings.is_empty() and @retried_before is none
   }
@@ -41,7 +44,7 @@ pub fn Tries.restored(
   take landings: List<Int>,
   retried_before: Which?,
 ) -> Tries {
-  require retries >= 0 and earlier.seed == current.seed
+  require 0 <= retries <= most_retries and earlier.seed == current.seed
 
   Tries { current, earlier, retries, landings, retried_before }
 }
@@ -59,8 +62,11 @@ pub fn Tries.advance(edit self, call: Call) {
   @current.advance(call)
 }
 
+// There has to be a night to go back to, and room to count the retry.
+pub fn Tries.can_go_back(self) -> Bool { @current.tick() > 0 and @retries < most_retries }
+
 pub fn Tries.go_back(edit self, night: Night) {
-  require noon_before(night) < @current.tick()
+  require @can_go_back() and noon_before(night) < @current.tick()
   claim never panics
   claim @retries == old @retries + 1 and @landings == old @landings + [240 * (night - 1)]
   claim @current.soundings == (old @current).soundings[..240 * (night - 1) + 1]
