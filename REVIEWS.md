@@ -1,5 +1,7 @@
 # Reviews
 
+Bugs 1, 2 and 4 have been fixed, and the owner has answered every question below, so README.md has those rules. Bugs 3, 5, 6 and 7 are still open.
+
 ## 2027-01-08, at 09e6cf6
 
 I drove the built page in Chromium by keys, mouse and emulated touch, with its frame clock sped up. All of the figures below are in sea 1. "By the clock" means ringing from 16:00 to 02:00.
