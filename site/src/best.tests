@@ -1,7 +1,7 @@
 // The two records, with other tabs and with no room to store them.
 import random
 import test_tabs { BrowserTab, css, wait }
-import ./helpers { by_the_clock, carry_on_from, open_title, played, records, save_of, text_of }
+import ./helpers { by_the_clock, carry_on_from, played, records, retried, text_of }
 import ./month { Month }
 import ./tries { Tries, Which }
 

@@ -1,24 +1,17 @@
 import json
 import test_tabs { BrowserTab, TestColor, css, wait }
-import ./helpers { figure, is_ringing, open_title, save_of, text_of }
+import ./helpers {
+  by_the_clock, figure, is_ringing, month_by_the_clock, open_title, play_try, played, retried,
+  save_of, text_of,
+}
 import ./month { Month }
 import ./recording
 import ./tries { Tries }
 
 with test_tabs
 
-// Calls from four in the afternoon, for some hours, every day.
-pub fn played_by_the_clock(hours: Int, ticks: Int = 6720) -> Month {
-  var played = Month(1)
-  for tick in 0..ticks {
-    played.advance(if 0 <= tick % 240 - 40 < 10 * hours { :rise } else { :sink })
-  }
-
-  played
-}
-
-pub fn open_ending(played: Month) -> BrowserTab {
-  tab = open_title(saved: json.encode(recording.record(played)))
+pub fn open_ending(month: Month) -> BrowserTab {
+  tab = open_title(saved: json.encode(recording.record(month)))
   tab.click("See your last chart")
   wait(1s)
   tab
@@ -32,7 +25,7 @@ fn chart_color(tab: BrowserTab, tick: Int, down: F64) -> TestColor {
 
 test "the last noon ends the month, and a player who's still tapping doesn't skip the chart" {
   set_time_limit(120s)
-  tab = open_title(saved: json.encode(recording.record(played_by_the_clock(10, ticks: 6712))))
+  tab = open_title(saved: json.encode(recording.record(month_by_the_clock(ticks: 6712))))
   tab.click("Carry on from night 28")
   tab.key_down("space")
   wait(500ms)
@@ -40,7 +33,7 @@ test "the last noon ends the month, and a player who's still tapping doesn't ski
   tab.press("space")
   expect tab.is_disabled("Try a new sea")
 
-  whole = played_by_the_clock(10)
+  whole = month_by_the_clock()
   expect text_of(tab, "h1") == "{whole.alive().with_commas()} came home"
   expect tab.texts(css(".summary dd"))
     == [whole.sea.hunted, whole.sea.starved, whole.alive()].map(n => n.with_commas())
@@ -50,14 +43,14 @@ test "the last noon ends the month, and a player who's still tapping doesn't ski
   expect text_of(tab, "#alive") == "1,000,000,000" and not is_ringing(tab)
 
   // The try that's handed on has the last eight ticks' call too.
-  var next = Tries(played_by_the_clock(10, ticks: 6712))
-  for _ in 0..8 { next.advance(:rise) }
+  var next = Tries(month_by_the_clock(ticks: 6712))
+  play_try(edit next, 6720, _ => true)
   next.start_over()
   expect tab.stored(:local, "month") == save_of(next)
 }
 
 test "the chart shows the journeys, the losses by moonlight and the survivors" {
-  tab = open_ending(played_by_the_clock(10))
+  tab = open_ending(month_by_the_clock())
 
   // On the second night the swarm is gold at 15 meters, and the next noon it's blue at 285.
   expect chart_color(tab, 360, 7.0).r > 150 and chart_color(tab, 360, 125.0).b < 40
@@ -74,21 +67,21 @@ test "the chart shows the journeys, the losses by moonlight and the survivors" {
 }
 
 test "a swarm that dwindles away ends the month early, and sets no record" {
-  tab = open_ending(played_by_the_clock(0))
+  tab = open_ending(played(6720, _ => false))
   expect text_of(tab, "h1") == "The swarm scattered on night 18"
   expect text_of(tab, ".verdict").contains("Hunger took the most")
   expect tab.count(css("#best")) == 0
 }
 
 test "a worse month leaves the record standing" {
-  tab = open_title(saved: json.encode(recording.record(played_by_the_clock(10))))
+  tab = open_title(saved: json.encode(recording.record(month_by_the_clock())))
   tab.store(:local, "best", "900000000")
   tab.click("See your last chart")
   expect figure(tab, "#best") == 900_000_000
 }
 
 test "a worse month leaves the record standing, even one that this tab hasn't heard of" {
-  tab = open_title(saved: json.encode(recording.record(played_by_the_clock(10, ticks: 6712))))
+  tab = open_title(saved: json.encode(recording.record(month_by_the_clock(ticks: 6712))))
   tab.click("Carry on from night 28")
   tab.store(:local, "best", "900000000", is_heard: false)
   wait(500ms)
@@ -97,15 +90,15 @@ test "a worse month leaves the record standing, even one that this tab hasn't he
 }
 
 test "a month that's better by one shrimp takes the record" {
-  played = played_by_the_clock(10)
-  tab = open_title(saved: json.encode(recording.record(played)))
-  tab.store(:local, "best", "{played.alive() - 1}")
+  month = month_by_the_clock()
+  tab = open_title(saved: json.encode(recording.record(month)))
+  tab.store(:local, "best", "{month.alive() - 1}")
   tab.click("See your last chart")
-  expect tab.stored(:local, "best") == "{played.alive()}"
+  expect tab.stored(:local, "best") == "{month.alive()}"
 }
 
 test "the chart can be saved as a picture" {
-  tab = open_ending(played_by_the_clock(10))
+  tab = open_ending(month_by_the_clock())
   tab.click("Save the chart")
 
   // The browser encodes the picture in real time, which the test's clock doesn't measure.
@@ -114,12 +107,12 @@ test "the chart can be saved as a picture" {
 }
 
 test "the table has every night's figures, and can be sorted to find the worst" {
-  played = played_by_the_clock(10)
-  tab = open_ending(played)
+  month = month_by_the_clock()
+  tab = open_ending(month)
   tab.click(css("summary"))
   expect tab.texts(css("tbody tr > :first-child")) == List.filled_by(28, i => "{i + 1}")
 
-  (before, after) = (played.at(11 * 240), played.at(12 * 240))
+  (before, after) = (month.at(11 * 240), month.at(12 * 240))
   figures = [after.hunted - before.hunted, after.starved - before.starved, after.alive]
   row = tab.texts(css("tbody tr:nth-child(12) > *"))
   expect row[1] == "Waxing gibbous" and row[5] == "{after.belly / 1080}%"
@@ -130,28 +123,16 @@ test "the table has every night's figures, and can be sorted to find the worst" 
 }
 
 test "a waxing moon is lit on the right, and a waning moon on the left" {
-  tab = open_ending(played_by_the_clock(10))
+  tab = open_ending(month_by_the_clock())
   (first_quarter, last_quarter) = (7 * 240 + 120, 21 * 240 + 120)
   sides = [first_quarter - 7, first_quarter + 7, last_quarter - 7, last_quarter + 7]
   expect sides.map(tick => chart_color(tab, tick, -17.0).r > 200) == [false, true, true, false]
 }
 
-// The last try is the given one, and each try before it lasted a tick.
-fn after_retries(retries: Int, last: Month) -> Tries {
-  var tries = Tries(Month(1))
-  for _ in 0..retries {
-    tries.advance(:sink)
-    tries.go_back(1)
-  }
-
-  for sounding in last.soundings[1..] { tries.advance(sounding.call) }
-  tries
-}
-
 test "the chart and its picture count the retries, and each kind of month has its own record" {
   set_time_limit(120s)
   (retries, words) = each((0, ""), (1, " with 1 retry"), (3, " with 3 retries"))
-  tab = open_title(saved: save_of(after_retries(retries, played_by_the_clock(10))))
+  tab = open_title(saved: save_of(retried(month_by_the_clock(), retries: retries)))
   tab.store(:local, "best", "5")
   tab.click("See your last chart")
   expect text_of(tab, "h1") == "343,055,264 came home{words}"
@@ -172,13 +153,13 @@ test "the chart and its picture count the retries, and each kind of month has it
 
 test "the record with retries stands against a worse month, and a scattered swarm sets neither" {
   set_time_limit(120s)
-  hours = each(10, 0)
-  tab = open_title(saved: save_of(after_retries(1, played_by_the_clock(hours))))
-  if hours > 0 {
+  comes_home = each(true, false)
+  tab = open_title(saved: save_of(retried(played(6720, tick => comes_home and by_the_clock(tick)))))
+  if comes_home {
     tab.store(:local, "best_with_retries", "343055265", is_heard: false)
   }
 
   tab.click("See your last chart")
   expect tab.stored(:local, "best") is none and tab.count(css("#best")) == 0
-  expect text_of(tab, "#best-with-retries") == if hours > 0 { "343,055,265" } else { "" }
+  expect text_of(tab, "#best-with-retries") == if comes_home { "343,055,265" } else { "" }
 }

@@ -2,7 +2,7 @@ import json
 import random
 import test_tabs { BoundingBox, BrowserTab, css, open_blank_tab, wait }
 import ./helpers {
-  back_from, by_the_clock, is_ringing, open_game, open_title, played, save_of, saved_month,
+  back_from, is_ringing, month_by_the_clock, open_game, open_title, played, save_of, saved_month,
   tap_with, text_of,
 }
 import ./recording { Recording }
@@ -145,7 +145,7 @@ fn open_on_a_phone(tries: Tries) -> BrowserTab {
 
 test "under a thumb, a double tap on \"Try a night again\" doesn't go back, and a later tap does" {
   set_time_limit(120s)
-  tab = open_on_a_phone(Tries(played(6500, tick => by_the_clock(tick))))
+  tab = open_on_a_phone(Tries(month_by_the_clock(ticks: 6500)))
   tab.finger_down(css("#sea"), 100.0, 300.0)
   tap_with(tab, "Pause", finger: 2)
   wait(1s)
@@ -163,7 +163,7 @@ test "under a thumb, a double tap on \"Try a night again\" doesn't go back, and 
 test "quick taps on the night's arrows each count" {
   set_time_limit(120s)
   finger = each(1, 2)
-  tab = open_on_a_phone(Tries(played(1300, tick => by_the_clock(tick))))
+  tab = open_on_a_phone(Tries(month_by_the_clock(ticks: 1300)))
   if finger == 2 { tab.finger_down(css("#sea"), 100.0, 300.0) }
   for button in ["Pause", "Try a night again"] { tap_with(tab, button, finger: finger) }
   for (button, taps, night) in [("Previous night", 4, "2"), ("Next night", 3, "5")] {

@@ -2,8 +2,8 @@ import json
 import random
 import test_tabs { BrowserTab, css, wait }
 import ./helpers {
-  carry_on_from, decline, go_back, open_game, open_paused_beside, open_title, save_of, saved_month,
-  slip_on_night_3, text_of,
+  carry_on_from, decline, go_back, open_game, open_paused_beside, open_title, played, save_of,
+  saved_month, slip_on_night_3, text_of,
 }
 
 with test_tabs

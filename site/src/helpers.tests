@@ -1,41 +1,74 @@
 import json
 import test_tabs { BrowserTab, TestColor, css, open_blank_tab, wait }
-import ./month { Month }
+import ./month { Month, Seed }
 import ./recording { Recording }
+import ./signal { Call }
 import ./tries { Tries }
 
-// Sea 1 after some ticks. `rings` is given the tick that each call is made from.
-pub fn played(ticks: Int, rings: fn(Int) -> Bool) -> Month {
-  var month = Month(1)
-  for tick in 0..ticks {
-    month.advance(if rings(tick) { :rise } else { :sink })
-  }
+// Plays on up to a tick. `rings` is given the tick that each call is made from.
+pub fn play(edit month: Month, until: Int, rings: fn(Int) -> Bool) {
+  for tick in month.tick()..until { month.advance(call_if(rings(tick))) }
+}
 
+pub fn play_try(edit tries: Tries, until: Int, rings: fn(Int) -> Bool) {
+  for tick in tries.current.tick()..until { tries.advance(call_if(rings(tick))) }
+}
+
+fn call_if(is_rung: Bool) -> Call {
+  if is_rung { :rise } else { :sink }
+}
+
+pub fn played(ticks: Int, rings: fn(Int) -> Bool, seed: Seed = 1) -> Month {
+  var month = Month(seed)
+  play(edit month, ticks, rings)
   month
+}
+
+pub fn played_with(calls: [Call], seed: Seed = 1) -> Month {
+  played(calls.size, tick => calls[tick] == :rise, seed: seed)
+}
+
+// The spells are calls and silences by turns, beginning with a call.
+pub fn calls_of(spells: [u8]) -> List<Call> {
+  var calls = List<Call>()
+  for spell, ticks in spells { calls.grow_by(ticks, call_if(spell % 2 == 0)) }
+  calls
 }
 
 // From 16:00 to 02:00.
 pub fn by_the_clock(tick: Int) -> Bool { 40 <= tick % 240 < 140 }
 
-pub fn month_by_the_clock() -> Month { played(6720, tick => by_the_clock(tick)) }
+pub fn skipping_night_14(tick: Int) -> Bool { by_the_clock(tick) and not (3120 <= tick < 3360) }
+
+pub fn month_by_the_clock(ticks: Int = 6720, seed: Seed = 1) -> Month {
+  played(ticks, by_the_clock, seed: seed)
+}
+
+pub fn silent_on_night_14() -> Month { played(6720, skipping_night_14) }
 
 // The bell rings by the clock, but goes on until 06:00 on night 3.
 pub fn slip_on_night_3(ticks: Int) -> Month {
   played(ticks, tick => by_the_clock(tick) or 620 <= tick < 660)
 }
 
-pub fn silent_on_night_14() -> Month {
-  played(6720, tick => by_the_clock(tick) and not (3120 <= tick < 3360))
+// Each retry goes back to night 1, after a tick at least, and the last try then plays as `last`
+// did.
+pub fn retried(last: Month, first: Month = Month(1), retries: Int = 1) -> Tries {
+  var tries = Tries(first)
+  for _ in 0..retries {
+    play_try(edit tries, 1, _ => false)
+    tries.go_back(1)
+  }
+
+  play_try(edit tries, last.tick(), tick => last.at(tick + 1).call == :rise)
+  tries
 }
 
 // The swarm scattered at tick 1709, and the player has returned to that chart from a later try.
 pub fn back_from(ticks: Int) -> Tries {
   var tries = Tries(played(6720, _ => true))
   tries.start_over()
-  for tick in 0..ticks {
-    tries.advance(if by_the_clock(tick) { :rise } else { :sink })
-  }
-
+  play_try(edit tries, ticks, by_the_clock)
   tries.swap()
   tries
 }
@@ -103,10 +136,7 @@ pub fn ring(tab: BrowserTab, from: Int, to: Int, rings: fn(Int) -> Bool) {
 pub fn skip_to(tab: BrowserTab, until: Int, rings: fn(Int) -> Bool) {
   tab.click("Pause")
   var tries = saved_month(tab).replay_tries()
-  for tick in tries.current.tick()..until {
-    tries.advance(if rings(tick) { :rise } else { :sink })
-  }
-
+  play_try(edit tries, until, rings)
   tab.store(:local, "month", save_of(tries))
   tab.reload()
   tab.click(css("button.primary"))

@@ -1,16 +1,7 @@
-import ./helpers { by_the_clock, slip_on_night_3 }
-
-fn played(ticks: Int, calls_until: Int) -> Month {
-  var month = Month(1)
-  for tick in 0..ticks {
-    month.advance(if tick < calls_until { :rise } else { :sink })
-  }
-
-  month
-}
+import ./helpers { by_the_clock, played, slip_on_night_3 }
 
 test "each night's losses lead from one night's survivors to the next's" {
-  month = played(1000, 240)
+  month = played(1000, tick => tick < 240)
   var alive = 1_000_000_000
   for row in entries(month) {
     alive -= row.hunted + row.starved
@@ -23,20 +14,20 @@ test "each night's losses lead from one night's survivors to the next's" {
 }
 
 test "a night ends at noon" {
-  expect entries(played(240, 0)).map(row => row.bellies) == [16]
-  expect entries(played(241, 0)).map(row => row.night) == [1, 2]
+  expect entries(played(240, _ => false)).map(row => row.bellies) == [16]
+  expect entries(played(241, _ => false)).map(row => row.night) == [1, 2]
 }
 
 test "the verdict names what took the most" {
-  expect verdict(played(480, 480)).contains("Hunters took")
-  expect verdict(played(480, 0)).contains("Hunger took")
-  expect verdict(played(1, 0)) == "A feast, and hardly an empty chair. Not one was lost."
+  expect verdict(played(480, _ => true)).contains("Hunters took")
+  expect verdict(played(480, _ => false)).contains("Hunger took")
+  expect verdict(played(1, _ => false)) == "A feast, and hardly an empty chair. Not one was lost."
 }
 
 expect in_millions(1_000_000_000) == "1,000 M" and in_millions(12_499_999) == "12 M"
 
 test "a month that hasn't begun has one empty night" {
-  expect entries(played(0, 0)) == [
+  expect entries(Month(1)) == [
     Entry { night: 1, moon: "New moon", hunted: 0, starved: 0, alive: 1_000_000_000, bellies: 50 },
   ]
 }
@@ -94,6 +85,6 @@ test "a chart suggests the night that lost most" {
       },
     ),
   )
-  month = helpers.played(6720, tick => rings and by_the_clock(tick))
+  month = played(6720, tick => rings and by_the_clock(tick))
   expect offers(month).size == offered and offers(month)[suggested_night(month) - 1] == worst
 }

@@ -1,26 +1,13 @@
 // These tests play whole months, to check that the game rewards what it's meant to.
-
-pub fn play(seed: Int, player: fn(Month) -> Bool) -> Month {
-  var month = Month(seed)
-  while not month.is_over() {
-    month.advance(if player(month) { :rise } else { :sink })
-  }
-
-  month
-}
-
-// Calls from four in the afternoon until two in the morning, whatever the moon is doing.
-pub fn by_the_clock(month: Month) -> Bool { 40 <= month.tick() % 240 < 140 }
+import ./helpers { calls_of, month_by_the_clock, play, played, played_with }
 
 // Once an hour, tries some ways to spend the next nine, and begins the best of them.
-pub fn play_carefully(seed: Int) -> Month {
+fn play_carefully(seed: Int) -> Month {
   var month = Month(seed)
   plans = [(0, 0), (0, 10), (0, 20), (0, 40), (0, 60), (10, 20), (10, 40), (20, 40), (20, 70)]
   while not month.is_over() {
     (from, to) = plans.max_by(plan => worth(month, plan.0, plan.1)) else panic("there are plans")
-    for _ in 0..10 {
-      month.advance(if from == 0 and to > 0 { :rise } else { :sink })
-    }
+    play(edit month, month.tick() + 10, _ => from == 0 and to > 0)
   }
 
   month
@@ -38,40 +25,38 @@ fn worth(month: Month, call_from: Int, call_to: Int) -> Int {
 }
 
 test "a swarm that's never called is never hunted, and starves" {
-  month = play(1, _ => false)
+  month = played(6720, _ => false)
   expect month.sea.hunted == 0
   expect month.alive() < smallest_swarm and month.tick() < month_ticks
 }
 
 test "a swarm that's never sent down is eaten within ten days" {
-  month = play(1, _ => true)
+  month = played(6720, _ => true)
   expect month.sea.hunted > 990_000_000 and month.tick() < 2400
 }
 
 test "ignoring the moon loses over half of the swarm, and care saves three quarters" {
   set_time_limit(120s)
   seed = each(1..=3)
-  expect 100_000_000 < play(seed, month => by_the_clock(month)).alive() < 500_000_000
+  expect 100_000_000 < month_by_the_clock(seed: seed).alive() < 500_000_000
   expect play_carefully(seed).alive() > 750_000_000
 }
 
 test "a month stops after 28 days" {
-  var month = play(1, it => by_the_clock(it))
+  var month = month_by_the_clock()
   month.advance(:rise)
   expect month.tick() == 6720
 }
 
 test "a forecast is what then happens" {
-  var month = Month(1)
-  for _ in 0..300 { month.advance(:sink) }
+  var month = played(300, _ => false)
   forecast = month.forecast(List.filled(100, Call.rise))
-  for _ in 0..100 { month.advance(:rise) }
+  play(edit month, 400, _ => true)
   expect month.soundings[301..] == forecast
 }
 
 test "the record of calls gives what each layer is hearing" (calls: List<Call>) {
-  var month = Month(1)
-  for call in calls { month.advance(call) }
+  month = played_with(calls)
   for layer in 0..30 {
     expect month.heard_at(month.tick(), layer) == month.sea.signal.heard_at(layer)
   }
@@ -80,7 +65,7 @@ test "the record of calls gives what each layer is hearing" (calls: List<Call>) 
 test "the outlook for food is right if the swarm stays away" {
   var month = Month(1)
   outlook = month.food_outlook(200)
-  for _ in 0..200 { month.advance(:sink) }
+  play(edit month, 200, _ => false)
   expect month.soundings[1..].map(sounding => sounding.food) == outlook
 }
 
@@ -95,8 +80,7 @@ test "pulses with short gaps hold the swarm at one depth, as the advice says" {
 }
 
 test "the first patch shows in the soundings from its first tick to its last" {
-  var month = Month(1)
-  for _ in 0..120 { month.advance(:sink) }
+  month = played(120, _ => false)
   expect month.at(79).food[2] == 6_000_000_000 and month.at(80).food[2] == 6_270_000_000
   expect month.at(118).food[2] < month.at(119).food[2]
   expect month.at(120).food[2] < month.at(119).food[2]
@@ -111,7 +95,7 @@ test "a month has the weather of its own seed" (seed: Seed) {
 // run.
 test "the same calls in the same sea end as they always have" {
   (seed, hunted, starved) = each((1, 510_400_053, 146_544_683), (42, 547_665_725, 149_006_613))
-  month = play(seed, it => by_the_clock(it))
+  month = month_by_the_clock(seed: seed)
   expect (month.sea.hunted, month.sea.starved) == (hunted, starved)
 }
 
@@ -122,11 +106,9 @@ test "a rewound month is the month as it was at that noon, and goes on as that w
   later: List<Call>,
 ) {
   var month = Month(seed), at_noon: List<Month> = [Month(seed)]
-  for spell, ticks in spells {
-    for _ in 0..ticks {
-      month.advance(if spell % 2 == 0 { :rise } else { :sink })
-      if month.tick() == 240 * at_noon.size { at_noon.push(month) }
-    }
+  for call in calls_of(spells) {
+    month.advance(call)
+    if month.tick() == 240 * at_noon.size { at_noon.push(month) }
   }
 
   night = Int(choice) % at_noon.size + 1

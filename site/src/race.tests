@@ -1,8 +1,8 @@
 import test_tabs { BrowserTab, becomes_true, css, wait }
 import ./helpers {
   by_the_clock, carry_on_from, come_home, decline, go_back, has_line_at, month_by_the_clock,
-  open_game, open_paused_beside, open_title, played, records, skip_to, save_of, saved_month,
-  silent_on_night_14, slip_on_night_3, text_of,
+  open_game, open_paused_beside, open_title, play_try, played, records, save_of, saved_month,
+  silent_on_night_14, skip_to, skipping_night_14, slip_on_night_3, text_of,
 }
 import ./threads
 import ./tries { Tries }
@@ -19,7 +19,7 @@ fn start_over(tab: BrowserTab) {
 fn shows_line(tab: BrowserTab) -> Bool {
   tab.resize(1280, 800)
   wait(250ms)
-  meters = threads.depths(played(85, tick => by_the_clock(tick)).at(85).counts, 1)[0]
+  meters = threads.depths(month_by_the_clock(ticks: 85).at(85).counts, 1)[0]
   has_line = has_line_at(tab, 8.0, meters)
   tab.resize(390, 700)
   has_line
@@ -40,12 +40,12 @@ test "a month that races the last one takes the first record, and a new sea is h
   expect text_of(tab, "#lead") == "Level" and shows_line(tab)
 
   for (until, lead) in [(3360, "14,123,587 behind"), (3600, "57,202,344 ahead")] {
-    skip_to(tab, until - 5, tick => by_the_clock(tick))
+    skip_to(tab, until - 5, by_the_clock)
     wait(250ms)
     expect text_of(tab, "#lead") == lead
   }
 
-  come_home(tab, tick => by_the_clock(tick))
+  come_home(tab, by_the_clock)
   expect text_of(tab, "h1") == "343,055,264 came home" and records(tab) == ("343,055,264", "")
   tab.click("Try a new sea")
   expect_nothing_handed_on(tab)
@@ -55,7 +55,7 @@ test "playing the sea again hands on the better month, and not the latest" {
   set_time_limit(180s)
   tab = carry_on_from(Tries(month_by_the_clock()))
   tab.click("Play this sea again")
-  come_home(tab, tick => by_the_clock(tick) and not (3120 <= tick < 3360))
+  come_home(tab, skipping_night_14)
   expect text_of(tab, "h1") == "305,566,838 came home"
   for button in ["Play this sea again", "Pause"] { tab.click(button) }
   expect text_of(tab, "#earlier") == best_month
@@ -71,7 +71,7 @@ test "starting over twice keeps the try that got furthest, to race until its las
   expect saved_month(tab).spells == [100]
   start_over(tab)
 
-  skip_to(tab, 695, tick => by_the_clock(tick))
+  skip_to(tab, 695, by_the_clock)
   wait(250ms)
   expect text_of(tab, "#lead") == "688,873 ahead"
   wait(1500ms)
@@ -123,24 +123,21 @@ test "going back in a race keeps the try that was handed on, and is a retry" {
   set_time_limit(180s)
   tab = carry_on_from(Tries(month_by_the_clock()))
   tab.click("Play this sea again")
-  skip_to(tab, 300, tick => by_the_clock(tick))
+  skip_to(tab, 300, by_the_clock)
   tab.click("Pause")
   go_back(tab, 2)
   tab.click("Pause")
   expect text_of(tab, "#earlier") == best_month
   tab.click("Carry on")
-  come_home(tab, tick => by_the_clock(tick))
+  come_home(tab, by_the_clock)
   expect text_of(tab, "h1") == "343,055,264 came home with 1 retry"
 }
 
 test "returning to a retried try that was handed on doesn't set the first record, even after a reload" {
   set_time_limit(180s)
-  var tries = Tries(played(3360, tick => by_the_clock(tick)))
+  var tries = Tries(month_by_the_clock(ticks: 3360))
   tries.go_back(14)
-  for tick in 3120..6715 {
-    tries.advance(if by_the_clock(tick) { :rise } else { :sink })
-  }
-
+  play_try(edit tries, 6715, by_the_clock)
   tab = carry_on_from(tries)
   start_over(tab)
   tab.reload()
@@ -153,7 +150,7 @@ test "returning to a retried try that was handed on doesn't set the first record
 
   // The month's own try has had no retry.
   for button in ["Return to the earlier try", "Carry on"] { tab.click(button) }
-  come_home(tab, tick => by_the_clock(tick) and not (3120 <= tick < 3360))
+  come_home(tab, skipping_night_14)
   expect records(tab) == ("305,566,838", "343,055,264")
 }
 

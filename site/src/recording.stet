@@ -171,42 +171,3 @@ pub fn Recording.night(self) -> Night { calendar.night_of(@spells.sum(ticks => I
 fn call_in(spell: Int) -> Call {
   if spell % 2 == 0 { :sink } else { :rise }
 }
-
-test "a replay is the month that was recorded" (seed: Seed, calls: List<Call>) {
-  var played = Month(seed)
-  for call in calls { played.advance(call) }
-  expect record(played).replay() == played
-}
-
-test "a month that begins with a call has an empty first silence" {
-  var played = Month(7)
-  for call in [Call.rise, :rise, :sink] { played.advance(call) }
-  expect record(played) == Recording { seed: 7, spells: [0, 2, 1], is_over: false }
-}
-
-test "a long month reads back from its JSON, even if it has ended early" (
-  seed: Seed,
-  spells: [u8; 40],
-) {
-  var played = Month(seed)
-  for spell, ticks in spells {
-    for _ in 0..ticks {
-      played.advance(if spell % 2 == 0 { :rise } else { :sink })
-    }
-  }
-
-  expect json.decode<Recording>(json.encode(record(played))).replay() == played
-}
-
-test "a replay stops where the swarm scatters, however much more was saved" {
-  played = Recording { seed: 1, spells: [6720, 6720, 0, 5], is_over: false }.replay()
-  expect played.has_scattered() and played.sea.hunted == 0
-  expect record(played) == Recording { seed: 1, spells: [played.tick()], is_over: true }
-}
-
-expect Recording { seed: 7, spells: [], is_over: false }.replay() == Month(7)
-
-test "a save names the night that it carries on from" {
-  (ticks, night) = each((39, 1), (40, 2), (6520, 28))
-  expect Recording { seed: 1, spells: [200, ticks], is_over: false }.night() == night
-}

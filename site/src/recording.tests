@@ -1,17 +1,44 @@
-fn after(seed: Seed, calls: [Call]) -> Month {
-  var played = Month(seed)
-  for call in calls { played.advance(call) }
-  played
+import ./helpers { calls_of, play_try, played, played_with }
+
+test "a replay is the month that was recorded" (seed: Seed, calls: List<Call>) {
+  month = played_with(calls, seed: seed)
+  expect record(month).replay() == month
+}
+
+test "a month that begins with a call has an empty first silence" {
+  month = played_with([:rise, :rise, :sink], seed: 7)
+  expect record(month) == Recording { seed: 7, spells: [0, 2, 1], is_over: false }
+}
+
+test "a long month reads back from its JSON, even if it has ended early" (
+  seed: Seed,
+  spells: [u8; 40],
+) {
+  month = played_with(calls_of(spells), seed: seed)
+  expect json.decode<Recording>(json.encode(record(month))).replay() == month
+}
+
+test "a replay stops where the swarm scatters, however much more was saved" {
+  month = Recording { seed: 1, spells: [6720, 6720, 0, 5], is_over: false }.replay()
+  expect month.has_scattered() and month.sea.hunted == 0
+  expect record(month) == Recording { seed: 1, spells: [month.tick()], is_over: true }
+}
+
+expect Recording { seed: 7, spells: [], is_over: false }.replay() == Month(7)
+
+test "a save names the night that it carries on from" {
+  (ticks, night) = each((39, 1), (40, 2), (6520, 28))
+  expect Recording { seed: 1, spells: [200, ticks], is_over: false }.night() == night
 }
 
 test "a save leads to every month that goes on from it, and to no other" (
   earlier: List<Call>,
   later: List<Call>,
 ) {
-  saved = record(after(7, earlier))
-  expect saved.leads_to(after(7, earlier + later))
-  expect saved.leads_to(after(8, earlier + later)) == earlier.is_empty()
-  expect saved.leads_to(after(7, later))
+  saved = record(played_with(earlier, seed: 7))
+  expect saved.leads_to(played_with(earlier + later, seed: 7))
+  expect saved.leads_to(played_with(earlier + later, seed: 8)) == earlier.is_empty()
+  expect saved.leads_to(played_with(later, seed: 7))
     == (earlier.size <= later.size and later[..earlier.size] == earlier)
 }
 
@@ -19,26 +46,26 @@ type Step = play(call: Call, ticks: u8) | go_back(choice: u8) | swap | start_ove
 
 // Returns whether it was a retry, a return or a handing on. One that the page wouldn't offer is
 // skipped.
-fn take_step(edit played: Tries, step: Step) -> Bool {
-  nights = played.current.tick().ceil_div(240)
+fn take_step(edit tries: Tries, step: Step) -> Bool {
+  nights = tries.current.tick().ceil_div(240)
   match step {
     :play(call, ticks) => {
-      for _ in 0..ticks { played.advance(call) }
+      play_try(edit tries, tries.current.tick() + ticks, _ => call == :rise)
       return false
     }
-    :go_back(choice) if played.can_go_back() => played.go_back(Int(choice) % nights + 1)
-    :swap if played.earlier is not none => played.swap()
-    :start_over => played.start_over()
+    :go_back(choice) if tries.can_go_back() => tries.go_back(Int(choice) % nights + 1)
+    :swap if tries.earlier is not none => tries.swap()
+    :start_over => tries.start_over()
     else => return false
   }
 
-  played.earlier is not none
+  tries.earlier is not none
 }
 
 test "both tries and the count read back from their JSON" (seed: Seed, steps: [Step; 12]) {
-  var played = Tries(Month(seed))
-  for step in steps { _ = take_step(edit played, step) }
-  expect json.decode<Recording>(json.encode(record_tries(played))).replay_tries() == played
+  var tries = Tries(Month(seed))
+  for step in steps { _ = take_step(edit tries, step) }
+  expect json.decode<Recording>(json.encode(record_tries(tries))).replay_tries() == tries
 }
 
 test "a month has its own save as it plays on, but lacks any landing made elsewhere" (
@@ -63,8 +90,8 @@ test "a month has its own save as it plays on, but lacks any landing made elsewh
 test "a retry elsewhere isn't mistaken for this month's own, though it kept the same try" {
   // The other went back to another night, or to the same night in another sea.
   (seed, night) = each((7, 1), (8, 2))
-  var here = Tries(after(7, List.filled(300, Call.sink)))
-  var there = Tries(after(seed, List.filled(300, Call.sink)))
+  var here = Tries(played(300, _ => false, seed: 7))
+  var there = Tries(played(300, _ => false, seed: seed))
   here.go_back(2)
   there.go_back(night)
   expect not record_tries(there).is_part_of(here)
@@ -72,14 +99,14 @@ test "a retry elsewhere isn't mistaken for this month's own, though it kept the 
 
 test "a save from before retries has none, and is part of a month that has kept it as a try" {
   old_save = json.decode<Recording>(`{"seed":7,"spells":[200,100],"is_over":false}`)
-  var played = old_save.replay_tries()
-  expect played == Tries(old_save.replay())
-  played.go_back(1)
-  expect old_save.is_part_of(played)
+  var tries = old_save.replay_tries()
+  expect tries == Tries(old_save.replay())
+  tries.go_back(1)
+  expect old_save.is_part_of(tries)
 }
 
 test "starting over elsewhere isn't mistaken for this month's opening, though it kept the same try" {
-  var here = Tries(after(7, List.filled(300, Call.sink)))
+  var here = Tries(played(300, _ => false, seed: 7))
   here.start_over()
   here.advance(:sink)
   var there = copy here
@@ -89,27 +116,27 @@ test "starting over elsewhere isn't mistaken for this month's opening, though it
 
 test "a save from before handing on opens with its retry, and is saved again just as it was" {
   text = `{"seed":7,"spells":[240,5],"is_over":false,"retries":{"count":1,"earlier_spells":[200,100],"landings":[240]}}`
-  played = json.decode<Recording>(text).replay_tries()
-  expect (played.current.tick(), played.earlier?.tick(), played.retries) == (245, some(300), 1)
-  expect json.encode(record_tries(played)) == text
+  tries = json.decode<Recording>(text).replay_tries()
+  expect (tries.current.tick(), tries.earlier?.tick(), tries.retries) == (245, some(300), 1)
+  expect json.encode(record_tries(tries)) == text
 }
 
 test "a try is at risk only on a chart that was reached by returning from it, even after a reload" (
   steps: [(Step, Bool); 6],
 ) {
   // A swarm that's always called up scatters within eight nights.
-  var played = Tries(Month(1)), has_left_a_try = false
+  var tries = Tries(Month(1)), has_left_a_try = false
   for (step, plays_to_the_end) in steps {
-    (was_over, tick) = (played.current.is_over(), played.current.tick())
-    if take_step(edit played, step) {
-      has_left_a_try = step is :swap and played.current.is_over() and not was_over and tick > 0
+    (was_over, tick) = (tries.current.is_over(), tries.current.tick())
+    if take_step(edit tries, step) {
+      has_left_a_try = step is :swap and tries.current.is_over() and not was_over and tick > 0
     }
 
-    while plays_to_the_end and not played.current.is_over() { played.advance(:rise) }
-    expect (played.try_at_risk(false) is not none) == has_left_a_try
+    if plays_to_the_end { play_try(edit tries, 6720, _ => true) }
+    expect (tries.try_at_risk(false) is not none) == has_left_a_try
   }
 
-  reloaded = json.decode<Recording>(json.encode(record_tries(played))).replay_tries()
+  reloaded = json.decode<Recording>(json.encode(record_tries(tries))).replay_tries()
   expect (reloaded.try_at_risk(false) is not none) == has_left_a_try
 }
 
@@ -117,7 +144,7 @@ test "any save that opens can be played on, and is then saved as one that opens"
   saved: Recording,
   steps: [Step; 4],
 ) {
-  var played = json.decode<Recording>(json.encode(saved)).replay_tries()
-  for step in steps { _ = take_step(edit played, step) }
-  expect json.decode<Recording>(json.encode(record_tries(played))).replay_tries() == played
+  var tries = json.decode<Recording>(json.encode(saved)).replay_tries()
+  for step in steps { _ = take_step(edit tries, step) }
+  expect json.decode<Recording>(json.encode(record_tries(tries))).replay_tries() == tries
 }

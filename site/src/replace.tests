@@ -3,15 +3,15 @@ import json
 import random
 import test_tabs { BrowserTab, css, wait }
 import ./helpers {
-  by_the_clock, carry_on_from, come_home, decline, open_paused_beside, open_title, played, save_of,
-  saved_month, skip_to,
+  by_the_clock, carry_on_from, come_home, decline, month_by_the_clock, open_paused_beside,
+  open_title, save_of, saved_month, skip_to,
 }
 import ./recording { Recording }
 import ./tries { Tries }
 
 with test_tabs
 
-fn on_night_4() -> Tries { Tries(played(730, tick => by_the_clock(tick))) }
+fn on_night_4() -> Tries { Tries(month_by_the_clock(ticks: 730)) }
 
 fn asks_about(tab: BrowserTab, night: Int, sea: Int = 1) -> Bool {
   tab.is_visible("Replace the saved month?")
@@ -26,7 +26,7 @@ test "agreeing to lose night 4 doesn't lose the night 7 that another tab has sav
 
   second = open_title()
   second.click("Carry on from night 4")
-  skip_to(second, 1445, tick => by_the_clock(tick))
+  skip_to(second, 1445, by_the_clock)
   wait(250ms)
   second.click("Pause")
   second.close()
@@ -56,7 +56,7 @@ test "agreeing to lose night 4 doesn't lose the chart that another tab has reach
   expect asks_about(first, 4)
 
   second.click("Carry on")
-  come_home(second, tick => by_the_clock(tick))
+  come_home(second, by_the_clock)
   first.click("Replace it")
   expect first.is_visible("Your last chart will be lost.")
   decline(first)

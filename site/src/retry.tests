@@ -1,9 +1,8 @@
 import test_tabs { BrowserTab, TestColor, becomes_true, css, wait }
 import ./helpers {
-  by_the_clock, carry_on_from, go_back, has_line_at, is_ringing, open_game, played, ring, save_of,
-  saved_month, slip_on_night_3, tap_with, text_of,
+  by_the_clock, carry_on_from, go_back, has_line_at, is_ringing, month_by_the_clock, open_game,
+  play_try, played, retried, ring, save_of, saved_month, slip_on_night_3, tap_with, text_of,
 }
-import ./month { Month }
 import ./threads
 import ./tries { Tries }
 
@@ -126,7 +125,7 @@ test "the gauge compares the living at the same tick, until the earlier try's la
   expect text_of(tab, "#lead") == ""
   go_back(tab, 3)
   expect text_of(tab, "#lead") == "Level"
-  ring(tab, 480, 700, tick => by_the_clock(tick))
+  ring(tab, 480, 700, by_the_clock)
   expect text_of(tab, "#lead") == "688,873 ahead"
   wait(1500ms)
   expect text_of(tab, "#lead") == "896,229 ahead"
@@ -151,17 +150,17 @@ test "a call that was sinking at noon is still sinking after going back" {
 
 test "a silent night 14 is ahead at its end, and behind a night later" {
   set_time_limit(120s)
-  tab = carry_on_from(Tries(played(6720, tick => by_the_clock(tick))))
+  tab = carry_on_from(Tries(month_by_the_clock()))
   go_back(tab, 14)
   wait(12s)
   expect text_of(tab, "#lead") == "14,123,587 ahead"
-  ring(tab, 3360, 3600, tick => by_the_clock(tick))
+  ring(tab, 3360, 3600, by_the_clock)
   expect text_of(tab, "#lead") == "57,202,344 behind"
 }
 
 test "an unbroken line follows the earlier swarm's middle, behind and ahead, to its last tick" {
   set_time_limit(120s)
-  earlier = played(125, tick => by_the_clock(tick))
+  earlier = month_by_the_clock(ticks: 125)
   tab = carry_on_from(Tries(earlier))
   tab.resize(1280, 800)
   go_back(tab, 1)
@@ -180,18 +179,13 @@ test "a retried month comes home to its own record, and the next month starts wi
   set_time_limit(120s)
   (is_silent, lead, home) =
     each((false, "Level", "343,055,264"), (true, "37,488,426 behind", "305,566,838"))
-  var tries = Tries(played(6720, tick => by_the_clock(tick)))
+  var tries = Tries(month_by_the_clock())
   tab = carry_on_from(tries)
   expect text_of(tab, "#best") == "343,055,264" and text_of(tab, "#best-with-retries") == ""
 
   // The nights in between are played in the save, which is quicker than the page.
   tries.go_back(14)
-  for tick in 3120..6715 {
-    tries.advance(
-      if by_the_clock(tick) and not (is_silent and tick < 3360) { :rise } else { :sink }
-    )
-  }
-
+  play_try(edit tries, 6715, tick => by_the_clock(tick) and not (is_silent and tick < 3360))
   tab.store(:local, "month", save_of(tries))
   tab.reload()
   tab.click("Carry on from night 28")
@@ -209,7 +203,7 @@ test "a retried month comes home to its own record, and the next month starts wi
 
 test "the try that got furthest outlasts a second retry and a reload, and returning swaps the two" {
   set_time_limit(180s)
-  tab = carry_on_from(Tries(played(6720, tick => by_the_clock(tick))))
+  tab = carry_on_from(Tries(month_by_the_clock()))
   go_back(tab, 14)
   wait(5s)
   tab.click("Pause")
@@ -254,21 +248,13 @@ test "the title asks about a retry at tick 0, and a scattered try is still there
   expect tab.stored_keys(:local) == ["month"] and tab.count(css(".summary dd")) == 2
 }
 
-// The second try goes back to night 1, and then makes another month's calls.
-fn two_tries(first: Month, second: Month) -> Tries {
-  var tries = Tries(first)
-  tries.go_back(1)
-  for sounding in second.soundings[1..] { tries.advance(sounding.call) }
-  tries
-}
-
 fn samples(tab: BrowserTab, canvas: Str, xs: [F64], ys: [F64]) -> List<TestColor> {
   ys.flat_map(y => xs.map(x => tab.color_at(css(canvas), x, y)))
 }
 
 test "returning in a pause repaints the sea and the strip, even at the same tick" {
   set_time_limit(120s)
-  tab = carry_on_from(two_tries(played(200, _ => true), played(200, _ => false)))
+  tab = carry_on_from(retried(played(200, _ => false), first: played(200, _ => true)))
   var looks = List<(List<TestColor>, List<TestColor>)>()
   for step in 0..3 {
     if step == 1 { tab.click("Return to the earlier try") }
@@ -292,7 +278,7 @@ test "returning in a pause repaints the sea and the strip, even at the same tick
 test "returning from one chart to another shows only the other's picture and table" {
   set_time_limit(120s)
   (eaten, starved) = (played(6720, _ => true), played(6720, _ => false))
-  tab = carry_on_from(two_tries(eaten, starved))
+  tab = carry_on_from(retried(starved, first: eaten))
   tab.resize(1280, 800)
   for month in [starved, eaten] {
     if month == eaten { tab.click("Return to the earlier try") }
@@ -305,7 +291,7 @@ test "returning from one chart to another shows only the other's picture and tab
 }
 
 test "starting over forgets the retries, and says that it keeps the try that got furthest" {
-  tab = carry_on_from(two_tries(played(200, _ => true), played(5, _ => false)))
+  tab = carry_on_from(retried(played(5, _ => false), first: played(200, _ => true)))
   tab.click("Start over")
   expect tab.is_visible(
     "This begins a new month. Only the try that got furthest is kept, to play against."
@@ -319,7 +305,7 @@ test "starting over forgets the retries, and says that it keeps the try that got
 test "it all fits a phone, whichever way it's held, and the gauge doesn't get in a thumb's way" {
   set_time_limit(120s)
   (width, height) = each((360, 700), (800, 380))
-  tab = carry_on_from(two_tries(played(300, _ => true), played(240, _ => false)))
+  tab = carry_on_from(retried(played(240, _ => false), first: played(300, _ => true)))
   tab.resize(width, height)
   for (opener, last) in [("Steady", css("#earlier")), ("Try a night again", "Cancel")] {
     tab.tap(opener)

@@ -1,9 +1,6 @@
-import ./helpers { by_the_clock, played, silent_on_night_14, slip_on_night_3 }
-
-fn play(edit tries: Tries, until: Int, rings: fn(Int) -> Bool) {
-  for tick in tries.current.tick()..until {
-    tries.advance(if rings(tick) { :rise } else { :sink })
-  }
+import ./helpers {
+  by_the_clock, month_by_the_clock, play_try, played, silent_on_night_14, skipping_night_14,
+  slip_on_night_3,
 }
 
 test "a better night 3 is ahead of the slip, until the earlier try runs out" {
@@ -12,16 +9,16 @@ test "a better night 3 is ahead of the slip, until the earlier try runs out" {
   tries.go_back(3)
   expect tries.current == slip_on_night_3(480) and tries.lead() == 0
   for (until, lead) in [(700, some(688_873)), (730, some(896_229)), (731, none)] {
-    play(edit tries, until, tick => by_the_clock(tick))
+    play_try(edit tries, until, by_the_clock)
     expect tries.lead() == lead
   }
 }
 
 test "the same calls from night 14 are level throughout" {
-  var tries = Tries(played(6720, tick => by_the_clock(tick)))
+  var tries = Tries(month_by_the_clock())
   tries.go_back(14)
   for until in 3120..=6720 {
-    play(edit tries, until, tick => by_the_clock(tick))
+    play_try(edit tries, until, by_the_clock)
     expect tries.lead() == 0
   }
 
@@ -29,13 +26,13 @@ test "the same calls from night 14 are level throughout" {
 }
 
 test "keeping silent on night 14 is ahead at first, and then behind" {
-  var tries = Tries(played(6720, tick => by_the_clock(tick)))
+  var tries = Tries(month_by_the_clock())
   tries.go_back(14)
-  play(edit tries, 3360, _ => false)
+  play_try(edit tries, 3360, _ => false)
   expect tries.lead() == 14_123_587
-  play(edit tries, 3600, tick => by_the_clock(tick))
+  play_try(edit tries, 3600, by_the_clock)
   expect tries.lead() == -57_202_344
-  play(edit tries, 6720, tick => by_the_clock(tick))
+  play_try(edit tries, 6720, by_the_clock)
   expect tries.current.alive() == 305_566_838
 }
 
@@ -52,7 +49,7 @@ test "the try that's kept got further, or else has more shrimp, or else was kept
   earlier = played(first.0, tick => 120 <= tick < first.1)
   var tries = Tries(earlier)
   tries.go_back(1)
-  play(edit tries, second.0, tick => 120 <= tick < second.1)
+  play_try(edit tries, second.0, tick => 120 <= tick < second.1)
   left = tries.current
   starts_over = each(false, true)
   if starts_over { tries.start_over() } else { tries.go_back(1) }
@@ -74,18 +71,18 @@ test "a whole month races the last one, and comes home as it would alone, with n
   tries.start_over()
   expect tries.current == Month(1) and tries.lead() == 0
   for (until, lead) in [(3360, -14_123_587), (3600, 57_202_344), (6720, 37_488_426)] {
-    play(edit tries, until, tick => by_the_clock(tick))
+    play_try(edit tries, until, by_the_clock)
     expect tries.lead() == lead
   }
 
-  expect tries.current == played(6720, tick => by_the_clock(tick))
+  expect tries.current == month_by_the_clock()
   expect tries.score() == some(:without_retries(343_055_264))
 }
 
 test "the best month is handed on, and not the latest" {
-  var tries = Tries(played(6720, tick => by_the_clock(tick)))
+  var tries = Tries(month_by_the_clock())
   tries.start_over()
-  for sounding in silent_on_night_14().soundings[1..] { tries.advance(sounding.call) }
+  play_try(edit tries, 6720, skipping_night_14)
   expect tries.current.alive() == 305_566_838
   tries.start_over()
   expect tries.earlier?.alive() == 343_055_264
@@ -104,11 +101,11 @@ test "a try with no tick is never handed on, and doesn't push out one that has a
 }
 
 test "going back in a month that was handed a try keeps the furthest, and is its first retry" {
-  var tries = Tries(played(6720, tick => by_the_clock(tick)))
+  var tries = Tries(month_by_the_clock())
   tries.start_over()
-  play(edit tries, 300, tick => by_the_clock(tick))
+  play_try(edit tries, 300, by_the_clock)
   tries.go_back(2)
-  play(edit tries, 6720, tick => by_the_clock(tick))
+  play_try(edit tries, 6720, by_the_clock)
   expect tries.earlier?.alive() == 343_055_264 and tries.retries == 1
   expect tries.score() == some(:with_retries(343_055_264))
 }
@@ -116,18 +113,18 @@ test "going back in a month that was handed a try keeps the furthest, and is its
 test "a retried try that's handed on stays out of the first record, and the new try doesn't" {
   // It's left at its end, or a tick short to be finished in a later month.
   (left_at, months) = (each(6720, 6719), each(1, 2))
-  var tries = Tries(played(3360, tick => by_the_clock(tick)))
+  var tries = Tries(month_by_the_clock(ticks: 3360))
   tries.go_back(14)
-  play(edit tries, left_at, tick => by_the_clock(tick))
+  play_try(edit tries, left_at, by_the_clock)
   for _ in 0..months {
     tries.start_over()
     tries.swap()
   }
 
-  play(edit tries, 6720, tick => by_the_clock(tick))
+  play_try(edit tries, 6720, by_the_clock)
   expect tries.retries == 0 and tries.score() == some(:with_retries(343_055_264))
   tries.swap()
-  play(edit tries, 6720, tick => by_the_clock(tick))
+  play_try(edit tries, 6720, by_the_clock)
   expect tries.score() == some(:without_retries(343_055_264))
 }
 
@@ -135,9 +132,9 @@ test "a try with no retry counts toward the first record, even once it has pushe
   var tries = Tries(slip_on_night_3(730))
   tries.go_back(3)
   tries.start_over()
-  play(edit tries, 731, tick => by_the_clock(tick))
+  play_try(edit tries, 731, by_the_clock)
   tries.start_over()
   tries.swap()
-  play(edit tries, 6720, tick => by_the_clock(tick))
+  play_try(edit tries, 6720, by_the_clock)
   expect tries.score() == some(:without_retries(343_055_264))
 }

@@ -1,8 +1,8 @@
 // Leaving a chart while the other try is unfinished.
 import test_tabs { BrowserTab, css, wait }
 import ./helpers {
-  back_from, by_the_clock, carry_on_from, come_home, decline, go_back, played, save_of, saved_month,
-  silent_on_night_14, skip_to, text_of,
+  back_from, by_the_clock, carry_on_from, come_home, decline, go_back, month_by_the_clock, save_of,
+  saved_month, silent_on_night_14, skip_to, text_of,
 }
 import ./tries { Tries }
 
@@ -21,7 +21,7 @@ test "a look at the earlier try's chart doesn't cost the race, unless the player
   (reloads, last_button) = each((false, "Play this sea again"), (true, "Try a new sea"))
   tab = carry_on_from(Tries(silent_on_night_14()))
   tab.click("Play this sea again")
-  skip_to(tab, 6095, tick => by_the_clock(tick))
+  skip_to(tab, 6095, by_the_clock)
   wait(250ms)
   tab.click("Pause")
   return_to_chart(tab)
@@ -56,9 +56,9 @@ test "a look at the earlier try's chart doesn't cost the race, unless the player
 
 test "a chart that was played to asks nothing, though the earlier try is unfinished" {
   set_time_limit(180s)
-  tab = carry_on_from(Tries(played(730, tick => by_the_clock(tick))))
+  tab = carry_on_from(Tries(month_by_the_clock(ticks: 730)))
   go_back(tab, 3)
-  come_home(tab, tick => by_the_clock(tick))
+  come_home(tab, by_the_clock)
   expect text_of(tab, "#earlier").starts_with("It stopped on night 4")
   tab.click(new_months[each(0..2)])
   expect not tab.is_visible(question) and saved_month(tab).spells == [0]
