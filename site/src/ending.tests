@@ -1,21 +1,12 @@
-import json
 import test_tabs { BrowserTab, TestColor, css, wait }
 import ./helpers {
-  by_the_clock, figure, is_ringing, month_by_the_clock, open_title, play_try, played, retried,
-  save_of, text_of,
+  by_the_clock, carry_on_from, figure, is_ringing, month_by_the_clock, open_title, play_try, played,
+  retried, save_of, text_of,
 }
 import ./month { Month }
-import ./recording
 import ./tries { Tries }
 
 with test_tabs
-
-pub fn open_ending(month: Month) -> BrowserTab {
-  tab = open_title(saved: json.encode(recording.record(month)))
-  tab.click("See your last chart")
-  wait(1s)
-  tab
-}
 
 // A week is 1,136 pixels wide and 226 high. `down` counts pixels from its surface.
 fn chart_color(tab: BrowserTab, tick: Int, down: F64) -> TestColor {
@@ -25,7 +16,7 @@ fn chart_color(tab: BrowserTab, tick: Int, down: F64) -> TestColor {
 
 test "the last noon ends the month, and a player who's still tapping doesn't skip the chart" {
   set_time_limit(120s)
-  tab = open_title(saved: json.encode(recording.record(month_by_the_clock(ticks: 6712))))
+  tab = open_title(saved: save_of(Tries(month_by_the_clock(ticks: 6712))))
   tab.click("Carry on from night 28")
   tab.key_down("space")
   wait(500ms)
@@ -50,7 +41,7 @@ test "the last noon ends the month, and a player who's still tapping doesn't ski
 }
 
 test "the chart shows the journeys, the losses by moonlight and the survivors" {
-  tab = open_ending(month_by_the_clock())
+  tab = carry_on_from(Tries(month_by_the_clock()), screen: :desktop)
 
   // On the second night the swarm is gold at 15 meters, and the next noon it's blue at 285.
   expect chart_color(tab, 360, 7.0).r > 150 and chart_color(tab, 360, 125.0).b < 40
@@ -67,21 +58,21 @@ test "the chart shows the journeys, the losses by moonlight and the survivors" {
 }
 
 test "a swarm that dwindles away ends the month early, and sets no record" {
-  tab = open_ending(played(6720, _ => false))
+  tab = carry_on_from(Tries(played(6720, _ => false)), screen: :desktop)
   expect text_of(tab, "h1") == "The swarm scattered on night 18"
   expect text_of(tab, ".verdict").contains("Hunger took the most")
   expect tab.count(css("#best")) == 0
 }
 
 test "a worse month leaves the record standing" {
-  tab = open_title(saved: json.encode(recording.record(month_by_the_clock())))
+  tab = open_title(saved: save_of(Tries(month_by_the_clock())))
   tab.store(:local, "best", "900000000")
   tab.click("See your last chart")
   expect figure(tab, "#best") == 900_000_000
 }
 
 test "a worse month leaves the record standing, even one that this tab hasn't heard of" {
-  tab = open_title(saved: json.encode(recording.record(month_by_the_clock(ticks: 6712))))
+  tab = open_title(saved: save_of(Tries(month_by_the_clock(ticks: 6712))))
   tab.click("Carry on from night 28")
   tab.store(:local, "best", "900000000", is_heard: false)
   wait(500ms)
@@ -91,14 +82,14 @@ test "a worse month leaves the record standing, even one that this tab hasn't he
 
 test "a month that's better by one shrimp takes the record" {
   month = month_by_the_clock()
-  tab = open_title(saved: json.encode(recording.record(month)))
+  tab = open_title(saved: save_of(Tries(month)))
   tab.store(:local, "best", "{month.alive() - 1}")
   tab.click("See your last chart")
   expect tab.stored(:local, "best") == "{month.alive()}"
 }
 
 test "the chart can be saved as a picture" {
-  tab = open_ending(month_by_the_clock())
+  tab = carry_on_from(Tries(month_by_the_clock()), screen: :desktop)
   tab.click("Save the chart")
 
   // The browser encodes the picture in real time, which the test's clock doesn't measure.
@@ -108,7 +99,7 @@ test "the chart can be saved as a picture" {
 
 test "the table has every night's figures, and can be sorted to find the worst" {
   month = month_by_the_clock()
-  tab = open_ending(month)
+  tab = carry_on_from(Tries(month), screen: :desktop)
   tab.click(css("summary"))
   expect tab.texts(css("tbody tr > :first-child")) == List.filled_by(28, i => "{i + 1}")
 
@@ -123,7 +114,7 @@ test "the table has every night's figures, and can be sorted to find the worst" 
 }
 
 test "a waxing moon is lit on the right, and a waning moon on the left" {
-  tab = open_ending(month_by_the_clock())
+  tab = carry_on_from(Tries(month_by_the_clock()), screen: :desktop)
   (first_quarter, last_quarter) = (7 * 240 + 120, 21 * 240 + 120)
   sides = [first_quarter - 7, first_quarter + 7, last_quarter - 7, last_quarter + 7]
   expect sides.map(tick => chart_color(tab, tick, -17.0).r > 200) == [false, true, true, false]

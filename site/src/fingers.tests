@@ -2,8 +2,8 @@ import json
 import random
 import test_tabs { BoundingBox, BrowserTab, css, open_blank_tab, wait }
 import ./helpers {
-  back_from, is_ringing, month_by_the_clock, open_game, open_title, played, save_of, saved_month,
-  tap_with, text_of,
+  back_from, carry_on_from, is_ringing, month_by_the_clock, open_game, open_title, played,
+  saved_month, tap_with, text_of,
 }
 import ./recording { Recording }
 import ./tries { Tries }
@@ -132,20 +132,10 @@ fn tap_at(tab: BrowserTab, spot: Spot, finger: Int) {
   tab.finger_up(finger: finger)
 }
 
-fn open_on_a_phone(tries: Tries) -> BrowserTab {
-  tab = open_blank_tab()
-  tab.add_touch_screen()
-  tab.resize(390, 844)
-  tab.set_frame_rate(4)
-  tab.store(:local, "month", save_of(tries))
-  tab.visit("/?sea=1")
-  tab.tap(css("button.primary"))
-  tab
-}
-
 test "under a thumb, a double tap on \"Try a night again\" doesn't go back, and a later tap does" {
   set_time_limit(120s)
-  tab = open_on_a_phone(Tries(month_by_the_clock(ticks: 6500)))
+  tab = carry_on_from(Tries(month_by_the_clock(ticks: 6500)), screen: :phone)
+  tab.tap("Carry on")
   tab.finger_down(css("#sea"), 100.0, 300.0)
   tap_with(tab, "Pause", finger: 2)
   wait(1s)
@@ -163,7 +153,8 @@ test "under a thumb, a double tap on \"Try a night again\" doesn't go back, and 
 test "quick taps on the night's arrows each count" {
   set_time_limit(120s)
   finger = each(1, 2)
-  tab = open_on_a_phone(Tries(month_by_the_clock(ticks: 1300)))
+  tab = carry_on_from(Tries(month_by_the_clock(ticks: 1300)), screen: :phone)
+  tab.tap("Carry on")
   if finger == 2 { tab.finger_down(css("#sea"), 100.0, 300.0) }
   for button in ["Pause", "Try a night again"] { tap_with(tab, button, finger: finger) }
   for (button, taps, night) in [("Previous night", 4, "2"), ("Next night", 3, "5")] {
@@ -217,8 +208,7 @@ test "no double tap answers the question that its first tap opened, wherever the
   way = each(0..ways.size)
   (tries, buttons, question, agreement) = ways[way]
   opener = buttons[buttons.size - 1]
-  tab = open_on_a_phone(tries)
-  if not tries.current.is_over() { tab.tap("Pause") }
+  tab = carry_on_from(tries, screen: :phone)
   tab.set_frame_rate(1)
   wait(1s)
 

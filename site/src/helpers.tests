@@ -75,10 +75,18 @@ pub fn back_from(ticks: Int) -> Tries {
 
 pub fn save_of(tries: Tries) -> Text { json.encode(recording.record_tries(tries)) }
 
+// A small window is quicker to paint, and a phone has a touch screen.
+pub table Screen | width: Int | height: Int {
+  desktop | 1280 | 800
+  small | 390 | 700
+  phone | 390 | 844
+}
+
 // An hour of the game is half a second. At four frames a second, each frame is five ticks.
-pub fn open_title(saved: Str = "", address: Str = "/?sea=1") -> BrowserTab {
+pub fn open_title(saved: Str = "", address: Str = "/?sea=1", screen: Screen = :desktop) -> BrowserTab {
   tab = open_blank_tab()
-  tab.resize(1280, 800)
+  if screen == :phone { tab.add_touch_screen() }
+  tab.resize(screen.width, screen.height)
   tab.set_frame_rate(4)
   if not saved.is_empty() { tab.store(:local, "month", saved) }
   tab.visit(address)
@@ -91,18 +99,22 @@ pub fn open_game() -> BrowserTab {
   tab
 }
 
-// A small window is quicker to paint. The page's clock stands still until the test waits.
-pub fn carry_on_from(tries: Tries) -> BrowserTab {
-  tab = open_title(saved: save_of(tries))
-  tab.resize(390, 700)
-  tab.click(css("button.primary"))
-  if tries.current.is_over() { wait(1s) } else { tab.click("Pause") }
+// Leaves the tab paused, or on its chart with the buttons ready. The page's clock stands still
+// until the test waits.
+pub fn carry_on_from(tries: Tries, screen: Screen = :small) -> BrowserTab {
+  tab = open_title(saved: save_of(tries), screen: screen)
+  press(tab, css("button.primary"), screen)
+  if tries.current.is_over() { wait(1s) } else { press(tab, "Pause", screen) }
   tab
 }
 
+fn press(tab: BrowserTab, button: Str, screen: Screen) {
+  if screen == :phone { tab.tap(button) } else { tab.click(button) }
+}
+
+// Another tab carries on from whatever is saved, and pauses.
 pub fn open_paused_beside() -> BrowserTab {
-  tab = open_title()
-  tab.resize(390, 700)
+  tab = open_title(screen: :small)
   tab.click(css("button.primary"))
   tab.click("Pause")
   tab

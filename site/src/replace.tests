@@ -87,8 +87,7 @@ test "whichever button asks, the save goes only if it's the one that was agreed 
 
   way = each(0..ways.size)
   (own, clicks_before, clicks) = ways[way]
-  tab = open_title(saved: own)
-  tab.resize(390, 700)
+  tab = open_title(saved: own, screen: :small)
   tab.set_frame_rate(1)
   for button in clicks_before { tab.click(button) }
   wait(1s)

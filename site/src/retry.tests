@@ -161,8 +161,7 @@ test "a silent night 14 is ahead at its end, and behind a night later" {
 test "an unbroken line follows the earlier swarm's middle, behind and ahead, to its last tick" {
   set_time_limit(120s)
   earlier = month_by_the_clock(ticks: 125)
-  tab = carry_on_from(Tries(earlier))
-  tab.resize(1280, 800)
+  tab = carry_on_from(Tries(earlier), screen: :desktop)
   go_back(tab, 1)
   wait(4500ms)
 
@@ -278,8 +277,7 @@ test "returning in a pause repaints the sea and the strip, even at the same tick
 test "returning from one chart to another shows only the other's picture and table" {
   set_time_limit(120s)
   (eaten, starved) = (played(6720, _ => true), played(6720, _ => false))
-  tab = carry_on_from(retried(starved, first: eaten))
-  tab.resize(1280, 800)
+  tab = carry_on_from(retried(starved, first: eaten), screen: :desktop)
   for month in [starved, eaten] {
     if month == eaten { tab.click("Return to the earlier try") }
     tab.click(css("summary"))
