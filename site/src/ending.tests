@@ -3,7 +3,6 @@ import ./helpers {
   by_the_clock, carry_on_from, figure, is_ringing, month_by_the_clock, open_title, play_try, played,
   retried, save_of, text_of,
 }
-import ./month { Month }
 import ./tries { Tries }
 
 with test_tabs

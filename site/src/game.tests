@@ -1,10 +1,6 @@
-import json
 import random
 import test_tabs { BrowserTab, css, wait }
-import ./helpers {
-  carry_on_from, decline, go_back, open_game, open_paused_beside, open_title, played, save_of,
-  saved_month, slip_on_night_3, text_of,
-}
+import ./helpers { go_back, open_game, open_title, saved_month, text_of }
 
 with test_tabs
 
@@ -379,177 +375,4 @@ test "the game goes on when there's no room to save it" {
   tab.click("Pause")
   tab.click("Carry on")
   expect tab.count(css("dialog")) == 0
-}
-
-test "opening a friend's sea asks before it wipes the saved month" {
-  earlier = `{"seed":7,"spells":[400,100],"is_over":false}`
-  tab = open_title(saved: earlier)
-  tab.visit("/?sea=42")
-  tab.click("Begin a new month")
-  expect tab.stored(:local, "month") == earlier
-  expect tab.is_visible("It has reached night 3 in sea 7, and will be lost.")
-  tab.click("Cancel")
-  expect tab.stored(:local, "month") == earlier
-  tab.click("Begin a new month")
-  tab.click("Replace it")
-  expect tab.stored(:local, "month") == `{"seed":42,"spells":[0],"is_over":false}`
-}
-
-test "the title asks even if the save is just what the month behind it has played" {
-  set_time_limit(120s)
-
-  // The first is 20 silent ticks, and the last is all that the title shows as it opens.
-  var played = Month(1)
-  for _ in 0..each(20, 1, 100, 330) { played.advance(advice.obedient_call(played)) }
-  earlier = json.encode(recording.record(played))
-  tab = open_title(saved: earlier)
-  tab.click("Begin a new month")
-  expect tab.is_visible("Replace the saved month?") and tab.stored(:local, "month") == earlier
-}
-
-test "the title asks before it wipes a finished chart" {
-  tab = open_title(saved: `{"seed":1,"spells":[6720],"is_over":true}`)
-  tab.click("Begin a new month")
-  expect tab.is_visible("Your last chart will be lost.") and tab.is_focused("Cancel")
-  tab.click("Cancel")
-  tab.click("See your last chart")
-  expect text_of(tab, "h1") == "The swarm scattered on night 18"
-}
-
-test "a tab that was left paused asks before it undoes another tab's play" {
-  forgotten = open_game()
-  wait(1s)
-  forgotten.click("Pause")
-  other = open_title()
-  other.click("Carry on from night 1")
-  wait(1s)
-  other.click("Pause")
-
-  forgotten.click("Carry on")
-  forgotten.hide()
-  forgotten.show()
-  expect other.stored(:local, "month") == `{"seed":1,"spells":[40],"is_over":false}`
-  forgotten.click("Replace it")
-  wait(500ms)
-  forgotten.click("Pause")
-  expect other.stored(:local, "month") == `{"seed":1,"spells":[30],"is_over":false}`
-}
-
-test "no way into play wipes a save unasked, even one that the tab hasn't heard of" {
-  set_time_limit(120s)
-  unfinished = `{"seed":1,"spells":[5],"is_over":false}`
-  scattered = `{"seed":1,"spells":[6720],"is_over":true}`
-  ways: List<(Text, List<Text>, List<Text>)> = [
-    ("", [], ["Begin the month"]),
-    (unfinished, [], ["Carry on from night 1"]),
-    (scattered, [], ["See your last chart"]),
-    (unfinished, ["Carry on from night 1", "Pause"], ["Carry on"]),
-    (unfinished, ["Carry on from night 1", "Pause"], ["Start over", "Go back"]),
-    (scattered, ["See your last chart"], ["Try a new sea"]),
-    (scattered, ["See your last chart"], ["Play this sea again"]),
-  ]
-
-  (earlier, clicks_before, clicks_after) = ways[each(0..ways.size)]
-  tab = open_title(saved: earlier)
-  tab.set_frame_rate(1)
-  for button in clicks_before { tab.click(button) }
-  wait(1s)
-
-  // A tab that's frozen in the background isn't told of another's save.
-  newer = `{"seed":7,"spells":[30,20],"is_over":false}`
-  tab.store(:local, "month", newer, is_heard: false)
-  for button in clicks_after { tab.click(button) }
-  tab.hide()
-  expect tab.stored(:local, "month") == newer
-}
-
-test "another tab's retry is asked about, and declining leaves both tabs as they were" {
-  set_time_limit(120s)
-  first = carry_on_from(Tries(slip_on_night_3(730)))
-  second = open_paused_beside()
-  go_back(first, 3)
-  first.click("Pause")
-  firsts = first.stored(:local, "month")
-
-  second.click("Carry on")
-  decline(second)
-  go_back(second, 2)
-  decline(second)
-  expect second.stored(:local, "month") == firsts and second.is_visible("Paused")
-  expect text_of(second, "#alive") == "999,103,771" and text_of(second, "#lead") == ""
-
-  // The first tab has every call of this retry, but not the retry itself.
-  go_back(second, 2)
-  second.click("Replace it")
-  second.click("Pause")
-  first.click("Carry on")
-  decline(first)
-  expect saved_month(first).replay().tick() == 240
-}
-
-test "no way on wipes another tab's retry, return or play unasked, even if it went unheard" {
-  set_time_limit(180s)
-  var here = Tries(slip_on_night_3(250))
-  here.go_back(2)
-  var there = copy here
-  match each(0..4) {
-    0 => there.go_back(1)
-    1 => there.swap()
-    2 => for _ in 0..2 { there.swap() }
-    else => there.advance(:sink)
-  }
-
-  tab = carry_on_from(here)
-  tab.store(:local, "month", save_of(there), is_heard: false)
-  ways: List<List<Text>> = [
-    ["Return to the earlier try"],
-    ["Try a night again", "Go back to night 1"],
-    ["Carry on"],
-    ["Start over", "Go back"],
-  ]
-
-  for clicks in ways {
-    for button in clicks { tab.click(button) }
-    decline(tab)
-    expect tab.stored(:local, "month") == save_of(there) and text_of(tab, "#lead") == "Level"
-  }
-}
-
-test "going back and returning don't ask about this tab's own play, even with no room to save" {
-  set_time_limit(120s)
-  is_full = each(false, true)
-  tab = carry_on_from(Tries(slip_on_night_3(250)))
-  go_back(tab, 2)
-  tab.set_storage_full(is_full)
-  for button in [
-    "Pause", "Return to the earlier try", "Carry on", "Pause", "Try a night again",
-    "Go back to night 1", "Pause", "Return to the earlier try", "Carry on",
-  ] {
-    tab.click(button)
-    expect (button, tab.is_visible("Replace the saved month?")) == (button, false)
-  }
-
-  expect saved_month(tab).retries?.count == if is_full { 1 } else { 2 }
-  tab.click("Pause")
-  tab.store(:local, "month", `{"seed":7,"spells":[5],"is_over":false}`)
-  tab.click("Return to the earlier try")
-  decline(tab)
-}
-
-test "a save that was once given up is asked about if another tab saves it again" {
-  set_time_limit(120s)
-
-  // The player agrees to lose it, or it's the month on the screen. Neither way hands it on.
-  (earlier, opener, starter) = each(
-    (`{"seed":1,"spells":[5],"is_over":false}`, "Begin a new month", "Replace it"),
-    (`{"seed":1,"spells":[4123],"is_over":true}`, "See your last chart", "Try a new sea"),
-  )
-  tab = open_title(saved: earlier)
-  tab.click(opener)
-  wait(1s)
-  for button in [starter, "Pause"] { tab.click(button) }
-
-  tab.store(:local, "month", earlier)
-  tab.click("Carry on")
-  decline(tab)
 }

@@ -77,13 +77,17 @@ pub fn save_of(tries: Tries) -> Text { json.encode(recording.record_tries(tries)
 
 // A small window is quicker to paint, and a phone has a touch screen.
 pub table Screen | width: Int | height: Int {
-  desktop | 1280 | 800
-  small | 390 | 700
-  phone | 390 | 844
+  desktop        | 1280       | 800
+  small          | 390        | 700
+  phone          | 390        | 844
 }
 
 // An hour of the game is half a second. At four frames a second, each frame is five ticks.
-pub fn open_title(saved: Str = "", address: Str = "/?sea=1", screen: Screen = :desktop) -> BrowserTab {
+pub fn open_title(
+  saved: Str = "",
+  address: Str = "/?sea=1",
+  screen: Screen = :desktop,
+) -> BrowserTab {
   tab = open_blank_tab()
   if screen == :phone { tab.add_touch_screen() }
   tab.resize(screen.width, screen.height)
@@ -129,6 +133,10 @@ pub fn go_back(tab: BrowserTab, night: Int) {
   tab.click("Try a night again")
   tab.type("Night", "Night {night}")
   tab.click("Go back to night {night}")
+}
+
+pub fn start_over(tab: BrowserTab) {
+  for button in ["Start over", "Go back"] { tab.click(button) }
 }
 
 // Plays from one tick to another, in frames of five ticks.

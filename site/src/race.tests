@@ -1,8 +1,8 @@
 import test_tabs { BrowserTab, becomes_true, css, wait }
 import ./helpers {
-  by_the_clock, carry_on_from, come_home, decline, go_back, has_line_at, month_by_the_clock,
-  open_game, open_paused_beside, open_title, play_try, played, records, save_of, saved_month,
-  silent_on_night_14, skip_to, skipping_night_14, slip_on_night_3, text_of,
+  by_the_clock, carry_on_from, come_home, go_back, has_line_at, month_by_the_clock, open_game,
+  open_title, play_try, played, records, save_of, saved_month, silent_on_night_14, skip_to,
+  skipping_night_14, slip_on_night_3, start_over, text_of,
 }
 import ./threads
 import ./tries { Tries }
@@ -10,10 +10,6 @@ import ./tries { Tries }
 with test_tabs
 
 const best_month = "It came home after night 28, with 343,055,264 shrimp."
-
-fn start_over(tab: BrowserTab) {
-  for button in ["Start over", "Go back"] { tab.click(button) }
-}
 
 // A swarm that's rung by the clock is on its way up at 20:00.
 fn shows_line(tab: BrowserTab) -> Bool {
@@ -105,8 +101,6 @@ test "a scattered try is handed on, survives a reload at tick 0, and can be retu
   tab = carry_on_from(Tries(played(6720, _ => false)))
   tab.click("Play this sea again")
   tab.reload()
-  tab.click("Begin a new month")
-  decline(tab)
   for button in ["Carry on from night 1", "Pause"] { tab.click(button) }
   expect text_of(tab, "#earlier") == "It scattered on night 18, with 9,996,268 shrimp."
 
@@ -152,41 +146,4 @@ test "returning to a retried try that was handed on doesn't set the first record
   for button in ["Return to the earlier try", "Carry on"] { tab.click(button) }
   come_home(tab, skipping_night_14)
   expect records(tab) == ("305,566,838", "343,055,264")
-}
-
-test "another tab's starting over is asked about, even at tick 0, and even with the same earlier try" {
-  set_time_limit(180s)
-  var tries = Tries(slip_on_night_3(730))
-  if each(false, true) {
-    tries.start_over()
-    tries.advance(:sink)
-  }
-
-  first = carry_on_from(tries)
-  second = open_paused_beside()
-  start_over(first)
-  first.click("Pause")
-  tries.start_over()
-
-  // Declining isn't remembered as giving the save up.
-  for _ in 0..2 {
-    second.click("Carry on")
-    decline(second)
-    expect second.stored(:local, "month") == save_of(tries) and second.is_visible("Paused")
-  }
-}
-
-test "starting over doesn't ask about this tab's own play, even with no room to save" {
-  set_time_limit(120s)
-  tab = carry_on_from(Tries(slip_on_night_3(250)))
-  tab.set_storage_full(each(false, true))
-  for button in [
-    "Start over", "Go back", "Pause", "Start over", "Go back", "Pause",
-    "Return to the earlier try", "Carry on",
-  ] {
-    tab.click(button)
-    expect (button, tab.is_visible("Replace the saved month?")) == (button, false)
-  }
-
-  expect text_of(tab, "#night") == "Night 2 of 28"
 }

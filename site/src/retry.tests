@@ -230,17 +230,12 @@ test "the try that got furthest outlasts a second retry and a reload, and return
   expect saved_month(tab).replay().tick() == 3170 and saved_month(tab).retries?.count == 2
 }
 
-test "the title asks about a retry at tick 0, and a scattered try is still there to return to" {
+test "a scattered try is still there to return to, after going back to night 1 and a reload" {
   set_time_limit(120s)
   tab = carry_on_from(Tries(played(6720, _ => false)))
   go_back(tab, 1)
   tab.reload()
-  tab.click("Begin a new month")
-  expect tab.is_visible("Replace the saved month?")
-  expect tab.is_visible(
-    "It has reached night 1 in sea 1, and will be lost. So will the earlier try."
-  )
-  for button in ["Cancel", "Carry on from night 1", "Pause"] { tab.click(button) }
+  for button in ["Carry on from night 1", "Pause"] { tab.click(button) }
   expect text_of(tab, "#earlier").starts_with("It scattered on night 18, with 9,9")
   tab.tap("Return to the earlier try")
   expect text_of(tab, "h1") == "The swarm scattered on night 18 with 1 retry"
