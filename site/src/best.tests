@@ -1,11 +1,68 @@
-// The two records, with other tabs and with no room to store them.
+// The two records, in one tab, with other tabs and with no room to store them.
 import random
 import test_tabs { BrowserTab, css, wait }
-import ./helpers { by_the_clock, carry_on_from, played, records, retried, text_of }
+import ./helpers {
+  by_the_clock, carry_on_from, figure, month_by_the_clock, open_title, played, records, retried,
+  save_of, text_of,
+}
 import ./month { Month }
 import ./tries { Tries, Which }
 
 with test_tabs
+
+test "a worse month leaves the record standing" {
+  tab = open_title(saved: save_of(Tries(month_by_the_clock())))
+  tab.store(:local, "best", "900000000")
+  tab.click("See your last chart")
+  expect figure(tab, "#best") == 900_000_000
+}
+
+test "a worse month leaves the record standing, even one that this tab hasn't heard of" {
+  tab = open_title(saved: save_of(Tries(month_by_the_clock(ticks: 6712))))
+  tab.click("Carry on from night 28")
+  tab.store(:local, "best", "900000000", is_heard: false)
+  wait(500ms)
+  expect tab.stored(:local, "best") == "900000000"
+  expect figure(tab, "#best") == 900_000_000
+}
+
+test "a month that's better by one shrimp takes the record" {
+  month = month_by_the_clock()
+  tab = open_title(saved: save_of(Tries(month)))
+  tab.store(:local, "best", "{month.alive() - 1}")
+  tab.click("See your last chart")
+  expect tab.stored(:local, "best") == "{month.alive()}"
+}
+
+test "each kind of month has its own record" {
+  set_time_limit(120s)
+  retries = each(0, 1, 3)
+  tab = open_title(saved: save_of(retried(month_by_the_clock(), retries: retries)))
+  tab.store(:local, "best", "5")
+  tab.click("See your last chart")
+  expect tab.texts(css(".summary dt"))[2..]
+    == if retries == 0 {
+      ["Most you’ve brought home"]
+    } else {
+      ["Most you’ve brought home", "Most with retries"]
+    }
+
+  expect tab.texts(css(".summary dd"))[2..]
+    == if retries == 0 { ["343,055,264"] } else { ["5", "343,055,264"] }
+}
+
+test "the record with retries stands against a worse month, and a scattered swarm sets neither" {
+  set_time_limit(120s)
+  comes_home = each(true, false)
+  tab = open_title(saved: save_of(retried(played(6720, tick => comes_home and by_the_clock(tick)))))
+  if comes_home {
+    tab.store(:local, "best_with_retries", "343055265", is_heard: false)
+  }
+
+  tab.click("See your last chart")
+  expect tab.stored(:local, "best") is none and tab.count(css("#best")) == 0
+  expect text_of(tab, "#best-with-retries") == if comes_home { "343,055,265" } else { "" }
+}
 
 // It's rung by the clock, but silent for some nights from night 14, and has five ticks to go.
 fn nearly_home(silent_nights: Int) -> Month {

@@ -1,7 +1,7 @@
 import test_tabs { BrowserTab, TestColor, css, wait }
 import ./helpers {
-  by_the_clock, carry_on_from, figure, is_ringing, month_by_the_clock, open_title, play_try, played,
-  retried, save_of, text_of,
+  carry_on_from, is_ringing, month_by_the_clock, open_title, play_try, played, retried, save_of,
+  text_of,
 }
 import ./tries { Tries }
 
@@ -63,30 +63,6 @@ test "a swarm that dwindles away ends the month early, and sets no record" {
   expect tab.count(css("#best")) == 0
 }
 
-test "a worse month leaves the record standing" {
-  tab = open_title(saved: save_of(Tries(month_by_the_clock())))
-  tab.store(:local, "best", "900000000")
-  tab.click("See your last chart")
-  expect figure(tab, "#best") == 900_000_000
-}
-
-test "a worse month leaves the record standing, even one that this tab hasn't heard of" {
-  tab = open_title(saved: save_of(Tries(month_by_the_clock(ticks: 6712))))
-  tab.click("Carry on from night 28")
-  tab.store(:local, "best", "900000000", is_heard: false)
-  wait(500ms)
-  expect tab.stored(:local, "best") == "900000000"
-  expect figure(tab, "#best") == 900_000_000
-}
-
-test "a month that's better by one shrimp takes the record" {
-  month = month_by_the_clock()
-  tab = open_title(saved: save_of(Tries(month)))
-  tab.store(:local, "best", "{month.alive() - 1}")
-  tab.click("See your last chart")
-  expect tab.stored(:local, "best") == "{month.alive()}"
-}
-
 test "the chart can be saved as a picture" {
   tab = carry_on_from(Tries(month_by_the_clock()), screen: :desktop)
   tab.click("Save the chart")
@@ -119,37 +95,14 @@ test "a waxing moon is lit on the right, and a waning moon on the left" {
   expect sides.map(tick => chart_color(tab, tick, -17.0).r > 200) == [false, true, true, false]
 }
 
-test "the chart and its picture count the retries, and each kind of month has its own record" {
+test "the chart and its picture count the retries" {
   set_time_limit(120s)
   (retries, words) = each((0, ""), (1, " with 1 retry"), (3, " with 3 retries"))
   tab = open_title(saved: save_of(retried(month_by_the_clock(), retries: retries)))
-  tab.store(:local, "best", "5")
   tab.click("See your last chart")
   expect text_of(tab, "h1") == "343,055,264 came home{words}"
-  expect tab.texts(css(".summary dt"))[2..]
-    == if retries == 0 {
-      ["Most you’ve brought home"]
-    } else {
-      ["Most you’ve brought home", "Most with retries"]
-    }
-
-  expect tab.texts(css(".summary dd"))[2..]
-    == if retries == 0 { ["343,055,264"] } else { ["5", "343,055,264"] }
 
   // In the picture, "came home" has ended by here.
   xs = List.filled_by(12, i => 225.0 + F64(i))
   expect xs.any(x => tab.color_at(css("#chart"), x, 45.0).r > 100) == (retries > 0)
-}
-
-test "the record with retries stands against a worse month, and a scattered swarm sets neither" {
-  set_time_limit(120s)
-  comes_home = each(true, false)
-  tab = open_title(saved: save_of(retried(played(6720, tick => comes_home and by_the_clock(tick)))))
-  if comes_home {
-    tab.store(:local, "best_with_retries", "343055265", is_heard: false)
-  }
-
-  tab.click("See your last chart")
-  expect tab.stored(:local, "best") is none and tab.count(css("#best")) == 0
-  expect text_of(tab, "#best-with-retries") == if comes_home { "343,055,265" } else { "" }
 }

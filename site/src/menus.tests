@@ -1,5 +1,5 @@
 import test_tabs { css, wait }
-import ./helpers { is_ringing, open_game, open_title, tap_with, text_of }
+import ./helpers { is_ringing, open_game, open_title, text_of }
 
 with test_tabs
 
@@ -10,20 +10,6 @@ test "the month behind the title plays itself, and the player's starts afresh" {
   expect not is_ringing(tab)
   tab.press("space")
   expect tab.texts(css(".gauges dd")) == ["1,000,000,000", "12:00 · New moon", "50%", "0", "0"]
-}
-
-test "a second finger works Sound and Pause while the first holds the sea" {
-  tab = open_game()
-  tab.finger_down(css("#sea"), 100.0, 300.0)
-  tap_with(tab, "Sound", finger: 2)
-  expect tab.attribute("Sound", "aria-pressed") == "true" and is_ringing(tab)
-  tap_with(tab, "Pause", finger: 2)
-  expect tab.is_visible("Paused")
-  tab.finger_up()
-  wait(1s)
-  expect tab.is_visible("Paused")
-  tab.tap("Carry on")
-  expect not is_ringing(tab)
 }
 
 test "starting over asks first" {

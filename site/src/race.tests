@@ -1,7 +1,7 @@
 import test_tabs { BrowserTab, becomes_true, css, wait }
 import ./helpers {
   by_the_clock, carry_on_from, come_home, go_back, has_line_at, month_by_the_clock, open_game,
-  open_title, play_try, played, records, save_of, saved_month, silent_on_night_14, skip_to,
+  open_title, play_try, played, records, retried, save_of, saved_month, silent_on_night_14, skip_to,
   skipping_night_14, slip_on_night_3, start_over, text_of,
 }
 import ./threads
@@ -76,6 +76,18 @@ test "starting over twice keeps the try that got furthest, to race until its las
   expect becomes_true(1s, () => text_of(tab, "#lead") == "")
   tab.click("Pause")
   expect saved_month(tab).replay().tick() == 731
+}
+
+test "starting over forgets the retries, and says that it keeps the try that got furthest" {
+  tab = carry_on_from(retried(played(5, _ => false), first: played(200, _ => true)))
+  tab.click("Start over")
+  expect tab.is_visible(
+    "This begins a new month. Only the try that got furthest is kept, to play against."
+  )
+  tab.click("Go back")
+  expect tab.stored(:local, "month")
+    == `{"seed":1,"spells":[0],"is_over":false,"retries":{"count":0,"earlier_spells":[0,200],"landings":[0,0],"retried_before":"earlier"}}`
+  expect text_of(tab, "#lead") == "Level"
 }
 
 test "starting over before a tick has passed hands nothing on" {

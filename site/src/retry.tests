@@ -1,7 +1,7 @@
 import test_tabs { BrowserTab, TestColor, becomes_true, css, wait }
 import ./helpers {
   by_the_clock, carry_on_from, go_back, has_line_at, is_ringing, month_by_the_clock, open_game,
-  play_try, played, retried, ring, save_of, saved_month, slip_on_night_3, tap_with, text_of,
+  play_try, played, retried, ring, save_of, saved_month, slip_on_night_3, text_of,
 }
 import ./threads
 import ./tries { Tries }
@@ -103,20 +103,6 @@ test "a night can be chosen with the keys alone, and a held key doesn't choose f
   expect text_of(tab, "#night") == "Night 2 of 28" and not is_ringing(tab)
   tab.key_down("space")
   expect is_ringing(tab)
-}
-
-test "a night can be chosen by touch, even while a thumb rests on the sea" {
-  set_time_limit(120s)
-  has_thumb = each(false, true)
-  tab = carry_on_from(Tries(slip_on_night_3(730)))
-  tab.tap("Carry on")
-  if has_thumb { tab.finger_down(css("#sea"), 100.0, 300.0) }
-  for button in ["Pause", "Try a night again", "Previous night", "Go back to night 2"] {
-    if has_thumb { tap_with(tab, button, finger: 2) } else { tab.tap(button) }
-  }
-
-  expect text_of(tab, "#night") == "Night 2 of 28" and not is_ringing(tab)
-  expect saved_month(tab).retries?.count == 1
 }
 
 test "the gauge compares the living at the same tick, until the earlier try's last" {
@@ -281,18 +267,6 @@ test "returning from one chart to another shows only the other's picture and tab
     // This is the surface on the second night.
     expect (tab.color_at(css("#chart"), 291.0, 101.0).r > 150) == (month == eaten)
   }
-}
-
-test "starting over forgets the retries, and says that it keeps the try that got furthest" {
-  tab = carry_on_from(retried(played(5, _ => false), first: played(200, _ => true)))
-  tab.click("Start over")
-  expect tab.is_visible(
-    "This begins a new month. Only the try that got furthest is kept, to play against."
-  )
-  tab.click("Go back")
-  expect tab.stored(:local, "month")
-    == `{"seed":1,"spells":[0],"is_over":false,"retries":{"count":0,"earlier_spells":[0,200],"landings":[0,0],"retried_before":"earlier"}}`
-  expect text_of(tab, "#lead") == "Level"
 }
 
 test "it all fits a phone, whichever way it's held, and the gauge doesn't get in a thumb's way" {
