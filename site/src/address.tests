@@ -1,5 +1,5 @@
 import test_tabs { css, wait }
-import ./helpers { open_title, saved_month, text_of }
+import ./helpers { by_the_clock, come_home, open_title, saved_month, text_of }
 
 with test_tabs
 
@@ -11,6 +11,22 @@ test "the address chooses the sea, unless it names none that exists" {
   tab.visit("/?sea=-3")
   tab.click("Begin a new month")
   expect text_of(tab, "#night") == "Night 1 of 28"
+}
+
+test "the last sea is 9999, and an address past it gets one that exists" {
+  set_time_limit(120s)
+  tab = open_title(address: "/?sea=9999")
+  tab.click("Begin the month")
+  expect saved_month(tab).seed == 9999 and tab.address() == "/?sea=9999"
+  come_home(tab, by_the_clock)
+  expect text_of(tab, "h1") == "308,050,205 came home"
+  expect tab.texts(css(".summary dd"))[..2] == ["545,114,937", "146,834,858"]
+
+  tab.store(:local, "month", none)
+  tab.visit("/?sea=10000")
+  tab.click("Begin the month")
+  seed: Int = saved_month(tab).seed
+  expect 1 <= seed <= 9999 and tab.address() == "/?sea={seed}"
 }
 
 test "the address follows a new sea, and Back goes where it would have gone" {

@@ -30,14 +30,19 @@ fn tap_at(tab: BrowserTab, spot: Spot, finger: Int) {
   tab.finger_up(finger: finger)
 }
 
-test "under a thumb, a double tap on \"Try a night again\" doesn't go back, and a later tap does" {
-  set_time_limit(120s)
+// The spot is on "Try a night again", just where "Go back to night 27" will appear.
+fn pause_under_a_thumb() -> (BrowserTab, Spot) {
   tab = carry_on_from(Tries(month_by_the_clock(ticks: 6500)), screen: :phone)
   tab.tap("Carry on")
   tab.finger_down(css("#sea"), 100.0, 300.0)
   tap_with(tab, "Pause", finger: 2)
   wait(1s)
-  spot = spot_in(tab, "Try a night again", 8.0, 20.0)
+  (tab, spot_in(tab, "Try a night again", 8.0, 20.0))
+}
+
+test "under a thumb, a double tap on \"Try a night again\" doesn't go back, and a later tap does" {
+  set_time_limit(120s)
+  (tab, spot) = pause_under_a_thumb()
   tap_at(tab, spot, finger: 2)
   wait(150ms)
   tap_at(tab, spot, finger: 2)
@@ -46,6 +51,20 @@ test "under a thumb, a double tap on \"Try a night again\" doesn't go back, and 
   wait(1s)
   tap_at(tab, spot, finger: 2)
   expect saved_month(tab).retries?.count == 1 and text_of(tab, "#night") == "Night 27 of 28"
+}
+
+test "a double tap lasts half a second, and a third quick tap is dropped too" {
+  set_time_limit(120s)
+  (taps, gap, retries) = each((2, 450ms, 0), (2, 550ms, 1), (3, 150ms, 0))
+  (tab, spot) = pause_under_a_thumb()
+  tap_at(tab, spot, finger: 2)
+  for _ in 1..taps {
+    wait(gap)
+    tap_at(tab, spot, finger: 2)
+  }
+
+  expect (saved_month(tab).retries?.count else 0) == retries
+  expect tab.is_visible("Which night?") == (retries == 0)
 }
 
 test "quick taps on the night's arrows each count" {

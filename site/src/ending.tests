@@ -63,6 +63,19 @@ test "a swarm that dwindles away ends the month early, and sets no record" {
   expect tab.count(css("#best")) == 0
 }
 
+test "the picture is wide in a window of 760 pixels, and tall in a narrower one" {
+  set_time_limit(120s)
+  tab = carry_on_from(Tries(month_by_the_clock()))
+  for (window_width, width, height) in [(760, "3000", "2420"), (759, "1100", "4115")] {
+    tab.resize(window_width, 800)
+    expect tab.attribute(css("#chart"), "width") == width
+    expect tab.attribute(css("#chart"), "height") == height
+  }
+
+  expect text_of(tab, ".verdict")
+    == "A hard month, but the swarm lives on. Hunters took the most. Let go sooner, and hover below the moonlight."
+}
+
 test "the chart can be saved as a picture" {
   tab = carry_on_from(Tries(month_by_the_clock()), screen: :desktop)
   tab.click("Save the chart")

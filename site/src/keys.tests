@@ -1,5 +1,5 @@
-import test_tabs
-import ./helpers { is_ringing, open_game }
+import test_tabs { css, wait }
+import ./helpers { is_ringing, open_game, saved_month }
 
 with test_tabs
 
@@ -47,4 +47,15 @@ test "after a pause, Space rings the bell and doesn't press Pause again" {
   expect is_ringing(tab)
   tab.key_up("space")
   expect not tab.is_visible("Paused")
+}
+
+test "the browser's shortcuts and the right button do nothing, and a capital P pauses" {
+  tab = open_game()
+  wait(1s)
+  for keys in ["ctrl+space", "alt+up", "ctrl+p"] { tab.press(keys) }
+  tab.right_click(css("#sea"))
+  wait(1s)
+  expect not tab.is_visible("Paused")
+  tab.press("shift+P")
+  expect tab.is_visible("Paused") and saved_month(tab).spells == [40]
 }

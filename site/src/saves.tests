@@ -1,7 +1,7 @@
 // When the month is saved, and which saves open. replace.tests has the question about replacing
 // one.
 import test_tabs { css, wait }
-import ./helpers { go_back, open_game, open_title, saved_month, text_of }
+import ./helpers { go_back, open_game, open_title, saved_month, start_over, text_of }
 
 with test_tabs
 
@@ -109,4 +109,42 @@ test "the last retry that can be counted is saved, and no more is offered" {
   wait(250ms)
   tab.click("Pause")
   expect saved_month(tab).retries?.count == 1_000_000_000 and tab.is_disabled("Try a night again")
+}
+
+test "at the limit a return still works, and starting over allows retries again" {
+  set_time_limit(120s)
+  tab = open_title(saved: with_retries(1_000_000_000))
+  for button in ["Carry on from night 1", "Pause"] { tab.click(button) }
+  expect tab.is_disabled("Try a night again")
+  tab.click("Return to the earlier try")
+  expect tab.is_visible("Paused") and saved_month(tab).retries?.count == 1_000_000_000
+  expect text_of(tab, "#night") == "Night 3 of 28" and text_of(tab, "#time").starts_with("14:00")
+
+  start_over(tab)
+  wait(250ms)
+  tab.click("Pause")
+  expect saved_month(tab).spells == [5] and saved_month(tab).retries?.count == 0
+  expect tab.is_enabled("Try a night again")
+}
+
+test "the save's text follows a retried try through returning, starting over and going back" {
+  set_time_limit(120s)
+  tab = open_title(
+    saved: `{"seed":1,"spells":[0],"is_over":false,"retries":{"count":0,"earlier_spells":[0,200],"landings":[0,0],"retried_before":"earlier"}}`
+  )
+  for button in ["Carry on from night 1", "Pause", "Return to the earlier try"] {
+    tab.click(button)
+  }
+
+  expect tab.stored(:local, "month")
+    == `{"seed":1,"spells":[0,200],"is_over":false,"retries":{"count":0,"earlier_spells":[0],"landings":[0,0,200],"retried_before":"current"}}`
+
+  start_over(tab)
+  expect tab.stored(:local, "month")
+    == `{"seed":1,"spells":[0],"is_over":false,"retries":{"count":0,"earlier_spells":[0,200],"landings":[0,0,200,0],"retried_before":"earlier"}}`
+
+  for button in ["Pause", "Return to the earlier try"] { tab.click(button) }
+  go_back(tab, 1)
+  expect tab.stored(:local, "month")
+    == `{"seed":1,"spells":[0],"is_over":false,"retries":{"count":1,"earlier_spells":[0,200],"landings":[0,0,200,0,200,0]}}`
 }
