@@ -5,8 +5,9 @@ import ./helpers {
   by_the_clock, carry_on_from, figure, month_by_the_clock, open_title, played, records, retried,
   save_of, text_of,
 }
+import ./history { History, Which }
 import ./month { Month }
-import ./tries { Tries, Which }
+import ./tries { Tries }
 
 with test_tabs
 
@@ -70,8 +71,14 @@ fn nearly_home(silent_nights: Int) -> Month {
 }
 
 // A tab's record can't be skipped to by a reload, so both of its months are in the one save.
-fn two_months(first: Int, second: Int, retries: Int = 0, retried: Which? = none) -> BrowserTab {
-  carry_on_from(Tries.restored(nearly_home(first), nearly_home(second), retries, [0], retried))
+fn two_months(
+  first: Int,
+  second: Int,
+  retries: Int = 0,
+  retried_before: Which? = none,
+) -> BrowserTab {
+  history = History { retries, retried_before, landings: [0] }
+  carry_on_from(Tries.restored(nearly_home(first), nearly_home(second), history))
 }
 
 fn finish(tab: BrowserTab) {
@@ -144,8 +151,8 @@ test "each chart shows the highest that's been reached or stored, and stores it 
   set_time_limit(240s)
 
   // The two tries count toward the first record, the second, or one each.
-  (seed, retries, retried) = each((1, 0, none), (2, 1, none), (3, 0, some(Which.earlier)))
-  tab = two_months(2, 1, retries: retries, retried: retried)
+  (seed, retries, retried_before) = each((1, 0, none), (2, 1, none), (3, 0, some(Which.earlier)))
+  tab = two_months(2, 1, retries: retries, retried_before: retried_before)
   tab.set_frame_rate(1)
   keys: List<Text> = ["best", "best_with_retries"]
   var dice = random.new(seed), reached = [0, 0], stored = [0, 0]
@@ -163,7 +170,7 @@ test "each chart shows the highest that's been reached or stored, and stores it 
     if chart > 0 { tab.click("Return to the earlier try") }
     if chart < 2 {
       finish(tab)
-      which = if retries > 0 or (chart == 1 and retried is not none) { 1 } else { 0 }
+      which = if retries > 0 or (chart == 1 and retried_before is not none) { 1 } else { 0 }
       reached[which] = max(reached[which], [214_856_302, 305_566_838][chart])
     }
 

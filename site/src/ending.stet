@@ -16,7 +16,7 @@ pub view Ending() {
   <article class="ending">
     <header>
       // The heading takes the focus, so that a last tap of Space doesn't press a button.
-      <h1 tabindex="-1" autofocus>{logbook.headline(game.current, game.tries.retries)}</h1>
+      <h1 tabindex="-1" autofocus>{logbook.headline(game.current, game.tries.history.retries)}</h1>
       <p class="verdict">{logbook.verdict(game.current)}</p>
     </header>
     <div class="summary">
@@ -103,7 +103,7 @@ fn keep_painted(canvas: HTMLCanvasElement) {
       canvas.width = layout.width * chart_density
       canvas.height = layout.height() * chart_density
       pen.scale(chart_density, chart_density)
-      poster.paint(pen, layout, game.current, game.tries.retries)
+      poster.paint(pen, layout, game.current, game.tries.history.retries)
       painted = layout
     }
 

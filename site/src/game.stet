@@ -35,7 +35,7 @@ pub var tries = demonstration()
 pub live current = @tries.current
 
 // This changes at each retry, return and handing on, when what was painted of the old try is stale.
-pub live landing_count = @tries.landings.size
+pub live landing_count = @tries.history.landings.size
 
 // How much of the next tick has passed.
 pub var progress = 0.0

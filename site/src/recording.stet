@@ -1,12 +1,12 @@
 // A month follows from its seed and the player's calls, so those are all that has to be saved.
 import json { Json }
 import ./calendar { Night, month_ticks }
+import ./history { History, RetryCount, Which }
 import ./month { Month, Seed }
 import ./signal { Call }
-import ./tries { Tries, Which, most_retries }
+import ./tries { Tries }
 
 type Ticks = Int where 0 <= it <= month_ticks
-type RetryCount = Int where it >= 0
 
 // The spells are silences and calls by turns, beginning with a silence.
 pub data Recording { seed: Seed, spells: List<Ticks>, is_over: Bool, retries: Retries? = none }
@@ -14,12 +14,13 @@ pub Recording is Json
 
 // What a month has besides the try that the player is in, once it has an earlier try.
 pub type Retries {
-  pub readonly count: RetryCount,
+  pub readonly count: Int,
   pub readonly earlier_spells: List<Ticks>,
   pub readonly landings: List<Int>,
   pub readonly retried_before: Which? = none,
 }
-  claim @count <= most_retries
+  // A saved field's own type can't be narrowed, so this is what ignores a save that's out of range.
+  claim RetryCount.of(@count) is not none
 
 pub Retries is Json
 
@@ -54,10 +55,10 @@ pub fn record_tries(played: Tries) -> Recording {
 }
 
 spec fn holds_retries_of(saved: Retries?, played: Tries) -> Bool {
-  retries = saved else return played.retries == 0 and played.earlier is none
-  retries.count == played.retries
-    and retries.landings == played.landings
-    and retries.retried_before == played.retried_before
+  retries = saved else return played.history.retries == 0 and played.earlier is none
+  retries.count == played.history.retries
+    and retries.landings == played.history.landings
+    and retries.retried_before == played.history.retried_before
     and played.earlier is some(kept)
     and calls_in(retries.earlier_spells) == kept.soundings[1..].map(sounding => sounding.call)
 }
@@ -67,10 +68,10 @@ fn record_retries(played: Tries) -> Retries? {
 
   kept = try played.earlier
   Retries {
-    count: played.retries,
+    count: played.history.retries,
     earlier_spells: record(kept).spells,
-    landings: played.landings,
-    retried_before: played.retried_before,
+    landings: played.history.landings,
+    retried_before: played.history.retried_before,
   }
 }
 
@@ -104,18 +105,24 @@ pub fn Recording.replay(self) -> Month {
 
 pub fn Recording.replay_tries(self) -> Tries {
   claim result.current.seed == @seed and has_followed(result.current, calls_in(@spells))
-  claim if @retries is none { result.retries == 0 and result.earlier is none }
+  claim if @retries is none { result.history.retries == 0 and result.earlier is none }
   claim if @retries is some(saved) {
-    result.retries == saved.count
-      and result.landings == saved.landings
-      and result.retried_before == saved.retried_before
+    result.history.retries == saved.count
+      and result.history.landings == saved.landings
+      and result.history.retried_before == saved.retried_before
       and result.earlier is some(kept)
       and has_followed(kept, calls_in(saved.earlier_spells))
   }
 
   saved = @retries else return Tries(@replay())
   earlier = Recording { seed: @seed, spells: saved.earlier_spells, is_over: false, retries: none }
-  Tries.restored(@replay(), earlier.replay(), saved.count, saved.landings, saved.retried_before)
+  history = History {
+    retries: saved.count,
+    retried_before: saved.retried_before,
+    landings: saved.landings,
+  }
+
+  Tries.restored(@replay(), earlier.replay(), history)
 }
 
 // Whether a month has all that this recorded, so that it can be saved in its place with no loss.

@@ -117,7 +117,7 @@ test "starting over elsewhere isn't mistaken for this month's opening, though it
 test "a save from before handing on opens with its retry, and is saved again just as it was" {
   text = `{"seed":7,"spells":[240,5],"is_over":false,"retries":{"count":1,"earlier_spells":[200,100],"landings":[240]}}`
   tries = json.decode<Recording>(text).replay_tries()
-  expect (tries.current.tick(), tries.earlier?.tick(), tries.retries) == (245, some(300), 1)
+  expect (tries.current.tick(), tries.earlier?.tick(), tries.history.retries) == (245, some(300), 1)
   expect json.encode(record_tries(tries)) == text
 }
 

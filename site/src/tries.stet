@@ -1,29 +1,15 @@
 // A month as the player has played it: the try that they're in, and one earlier try.
-import json { Json }
 import ./calendar { Night, noon_before }
+import ./history { History, Which, most_retries }
 import ./month { Month }
 import ./signal { Call }
-
-// Each retry adds to the save, so a browser has no room for a real month with nearly this many.
-pub const most_retries = 1_000_000_000
-
-pub type Which = current | earlier
-pub Which is Json
 
 pub type Tries {
   pub readonly current: Month,
   pub readonly earlier: Month?,
-  pub readonly retries: Int,
-  // The tick at which each retry, return and handing on has landed, in this month and those that
-  // handed on to it. It shows that one has happened even if the tries look as they did before.
-  pub readonly landings: List<Int>,
-  // In a month with no retry of its own, the try that was handed on from a month that had one.
-  pub readonly retried_before: Which?,
+  pub readonly history: History,
 }
-  claim 0 <= @retries <= most_retries
-  claim if @earlier is none {
-    @retries == 0 and @landings.is_empty() and @retried_before is none
-  }
+  claim if @earlier is none { @history == History {} }
   claim if @earlier is some(kept) { kept.seed == @current.seed }
 
 // How many came home, and which record that counts toward.
@@ -31,26 +17,24 @@ pub type Score = without_retries(Int) | with_retries(Int)
 
 // A month that has had no retry, and was handed nothing.
 pub fn Tries.new(take current: Month) -> Tries {
-  claim identical(result.current, current) and result.retries == 0 and result.earlier is none
+  claim identical(result.current, current)
+    and result.history.retries == 0
+    and result.earlier is none
 
-  Tries { current, earlier: none, retries: 0, landings: [], retried_before: none }
+  Tries { current, earlier: none, history: History {} }
 }
 
 // A month that has an earlier try, as it's read back from a save.
-pub fn Tries.restored(
-  take current: Month,
-  take earlier: Month,
-  retries: Int,
-  take landings: List<Int>,
-  retried_before: Which?,
-) -> Tries {
-  require 0 <= retries <= most_retries and earlier.seed == current.seed
+pub fn Tries.restored(take current: Month, take earlier: Month, take history: History) -> Tries {
+  require earlier.seed == current.seed
 
-  Tries { current, earlier, retries, landings, retried_before }
+  Tries { current, earlier, history }
 }
 
 // Whether a try has ever been in a month with a retry.
-spec fn Tries.is_retried(self, which: Which) -> Bool { @retries > 0 or @retried_before == which }
+spec fn Tries.is_retried(self, which: Which) -> Bool {
+  @history.retries > 0 or @history.retried_before == which
+}
 
 pub fn Tries.advance(edit self, call: Call) {
   // Play changes only the try that the player is in.
@@ -63,12 +47,13 @@ pub fn Tries.advance(edit self, call: Call) {
 }
 
 // There has to be a night to go back to, and room to count the retry.
-pub fn Tries.can_go_back(self) -> Bool { @current.tick() > 0 and @retries < most_retries }
+pub fn Tries.can_go_back(self) -> Bool { @current.tick() > 0 and @history.retries < most_retries }
 
 pub fn Tries.go_back(edit self, night: Night) {
   require @can_go_back() and noon_before(night) < @current.tick()
   claim never panics
-  claim @retries == old @retries + 1 and @landings == old @landings + [240 * (night - 1)]
+  claim @history.retries == old @history.retries + 1
+    and @history.landings == old @history.landings + [240 * (night - 1)]
   claim @current.soundings == (old @current).soundings[..240 * (night - 1) + 1]
   claim @current.seed == old @current.seed
   claim identical(@current.sky, old @current.sky) and @current.patches == old @current.patches
@@ -82,19 +67,17 @@ pub fn Tries.go_back(edit self, night: Night) {
 
   if @is_furthest() { @earlier = @current }
   @current.rewind(night)
-  @retries += 1
-  @retried_before = none
-  @landings.push(@current.tick())
+  @history.add_retry(@current.tick())
 }
 
 // Begins a new month in the same sea, and hands it the try that going back would keep.
 pub fn Tries.start_over(edit self) {
-  claim identical(@current, Month(old @current.seed)) and @retries == 0
+  claim identical(@current, Month(old @current.seed)) and @history.retries == 0
 
   spec left = old @current
   spec chosen = if (old self).keeps_earlier() { old @earlier } else { some(left) }
   claim if chosen is some(kept) and kept.tick() > 0 {
-    identical(@earlier, chosen) and @landings == old @landings + [0]
+    identical(@earlier, chosen) and @history.landings == old @history.landings + [0]
   } else {
     @earlier is none
   }
@@ -115,11 +98,9 @@ pub fn Tries.start_over(edit self) {
 
   handed: Which = if @is_furthest() { :current } else { :earlier }
   if handed == :current { @earlier = @current }
-  @retried_before = if @retries > 0 or @retried_before == handed { :earlier } else { none }
   @current = Month(@current.seed)
-  @retries = 0
   if @earlier is some(kept) and kept.tick() > 0 {
-    @landings.push(0)
+    @history.add_handing_on(handed)
   } else {
     self = Tries(@current)
   }
@@ -143,7 +124,8 @@ fn reach(played: Month) -> (Int, Int) { (played.tick(), played.alive()) }
 pub fn Tries.swap(edit self) {
   require @earlier is not none
   claim identical(some(@current), old @earlier) and identical(@earlier, some(old @current))
-  claim @retries == old @retries and @landings == old @landings + [@current.tick()]
+  claim @history.retries == old @history.retries
+    and @history.landings == old @history.landings + [@current.tick()]
   claim @is_retried(:current) == (old self).is_retried(:earlier)
   claim @is_retried(:earlier) == (old self).is_retried(:current)
 
@@ -154,23 +136,24 @@ pub fn Tries.swap(edit self) {
 
   kept = @earlier.take() else panic("there's an earlier try")
   @earlier = replace(edit @current, kept)
-  @retried_before =
-    @retried_before.map(which => if which == :current { Which.earlier } else { :current })
-  @landings.push(@current.tick())
+  @history.add_return(@current.tick())
 }
 
-// The unfinished try that the player left for this chart, if a new month would drop it. Play moves
-// on from a landing, so a month that's over at its last one was reached by returning.
+// The unfinished try that the player left for this chart, if a new month would drop it.
 pub fn Tries.try_at_risk(self, hands_on: Bool) -> read Month? {
   claim never panics
   claim terminates
   claim if result is some(left) { identical(some(left), @earlier) }
 
   left = try @earlier
-  has_returned = @current.is_over() and @landings.last() == @current.tick()
-  if not has_returned or left.is_over() or left.tick() == 0 { return none }
+  if not @has_returned_to_chart() or left.is_over() or left.tick() == 0 { return none }
   if hands_on and not @is_furthest() { return none }
   left
+}
+
+// Going back and starting over never land on a chart.
+fn Tries.has_returned_to_chart(self) -> Bool {
+  @current.is_over() and @history.has_just_landed(@current.tick())
 }
 
 // How many more are alive than at this tick of the earlier try, if that got so far.
@@ -195,13 +178,13 @@ pub fn Tries.score(self) -> Score? {
   claim if result is some(:with_retries(count)) { @is_retried(:current) and count == alive }
 
   if not @current.is_over() or @current.has_scattered() { return none }
-  if @retries > 0 or @retried_before == :current { return :with_retries(@current.alive()) }
+  if @history.has_had_retry(:current) { return :with_retries(@current.alive()) }
   :without_retries(@current.alive())
 }
 
 // Starting over and returning is no way to pass a retried month off as one with no retry.
 pub proof fn retries_are_not_washed_away(retried: Tries, call: Call) {
-  require retried.retries > 0
+  require retried.history.retries > 0
   claim score_on_returning(retried, call) is not some(:without_retries(_))
 }
 

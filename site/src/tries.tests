@@ -54,7 +54,7 @@ test "the try that's kept got further, or else has more shrimp, or else was kept
   starts_over = each(false, true)
   if starts_over { tries.start_over() } else { tries.go_back(1) }
   expect left != earlier and tries.earlier == if is_replaced { left } else { earlier }
-  expect tries.current == Month(1) and tries.retries == if starts_over { 0 } else { 2 }
+  expect tries.current == Month(1) and tries.history.retries == if starts_over { 0 } else { 2 }
 }
 
 test "returning swaps the tries, and isn't a retry" {
@@ -62,7 +62,7 @@ test "returning swaps the tries, and isn't a retry" {
   tries.go_back(2)
   tries.swap()
   expect tries.current == slip_on_night_3(730) and tries.earlier == slip_on_night_3(240)
-  expect tries.retries == 1 and tries.lead() is none
+  expect tries.history.retries == 1 and tries.lead() is none
 }
 
 test "a whole month races the last one, and comes home as it would alone, with no retry" {
@@ -106,7 +106,7 @@ test "going back in a month that was handed a try keeps the furthest, and is its
   play_try(edit tries, 300, by_the_clock)
   tries.go_back(2)
   play_try(edit tries, 6720, by_the_clock)
-  expect tries.earlier?.alive() == 343_055_264 and tries.retries == 1
+  expect tries.earlier?.alive() == 343_055_264 and tries.history.retries == 1
   expect tries.score() == some(:with_retries(343_055_264))
 }
 
@@ -122,7 +122,7 @@ test "a retried try that's handed on stays out of the first record, and the new 
   }
 
   play_try(edit tries, 6720, by_the_clock)
-  expect tries.retries == 0 and tries.score() == some(:with_retries(343_055_264))
+  expect tries.history.retries == 0 and tries.score() == some(:with_retries(343_055_264))
   tries.swap()
   play_try(edit tries, 6720, by_the_clock)
   expect tries.score() == some(:without_retries(343_055_264))
