@@ -46,11 +46,11 @@ test "under a thumb, a double tap on \"Try a night again\" doesn't go back, and 
   tap_at(tab, spot, finger: 2)
   wait(150ms)
   tap_at(tab, spot, finger: 2)
-  expect saved_month(tab).retries is none and tab.is_visible("Which night?")
+  expect saved_month(tab).earlier is none and tab.is_visible("Which night?")
 
   wait(1s)
   tap_at(tab, spot, finger: 2)
-  expect saved_month(tab).retries?.count == 1 and text_of(tab, "#night") == "Night 27 of 28"
+  expect saved_month(tab).earlier?.retries == 1 and text_of(tab, "#night") == "Night 27 of 28"
 }
 
 test "a double tap lasts half a second, and a third quick tap is dropped too" {
@@ -63,7 +63,7 @@ test "a double tap lasts half a second, and a third quick tap is dropped too" {
     tap_at(tab, spot, finger: 2)
   }
 
-  expect (saved_month(tab).retries?.count else 0) == retries
+  expect (saved_month(tab).earlier?.retries else 0) == retries
   expect tab.is_visible("Which night?") == (retries == 0)
 }
 

@@ -132,5 +132,5 @@ test "a night can be chosen by touch, even while a thumb rests on the sea" {
   }
 
   expect text_of(tab, "#night") == "Night 2 of 28" and not is_ringing(tab)
-  expect saved_month(tab).retries?.count == 1
+  expect saved_month(tab).earlier?.retries == 1
 }

@@ -184,7 +184,7 @@ fn ask_to_replace(latest: Recording) -> Bool {
 
   await dialog.confirm(
     "Replace the saved month?",
-    detail: if latest.retries is none { detail } else { "{detail} So will the earlier try." },
+    detail: if latest.earlier is none { detail } else { "{detail} So will the earlier try." },
     accept: "Replace it",
     is_destructive: true,
   )

@@ -24,7 +24,7 @@ fn shows_line(tab: BrowserTab) -> Bool {
 fn expect_nothing_handed_on(tab: BrowserTab) {
   expect text_of(tab, "#lead") == "" and not shows_line(tab)
   tab.click("Pause")
-  expect not tab.is_visible("Return to the earlier try") and saved_month(tab).retries is none
+  expect not tab.is_visible("Return to the earlier try") and saved_month(tab).earlier is none
 }
 
 test "a month that races the last one takes the first record, and a new sea is handed nothing" {

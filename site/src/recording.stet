@@ -9,20 +9,25 @@ import ./tries { Tries }
 type Ticks = Int where 0 <= it <= month_ticks
 
 // The spells are silences and calls by turns, beginning with a silence.
-pub data Recording { seed: Seed, spells: List<Ticks>, is_over: Bool, retries: Retries? = none }
-pub Recording is Json
+pub data Recording { seed: Seed, spells: List<Ticks>, is_over: Bool, earlier: EarlierTry? = none }
 
-// What a month has besides the try that the player is in, once it has an earlier try.
-pub type Retries {
-  pub readonly count: Int,
-  pub readonly earlier_spells: List<Ticks>,
+// An earlier try, with the history that a month has only if it has one.
+pub type EarlierTry {
+  pub readonly retries: Int,
+  pub readonly spells: List<Ticks>,
   pub readonly landings: List<Int>,
   pub readonly retried_before: Which? = none,
 }
   // A saved field's own type can't be narrowed, so this is what ignores a save that's out of range.
-  claim RetryCount.of(@count) is not none
+  claim RetryCount.of(@retries) is not none
 
-pub Retries is Json
+// These keys date from when only a retry made an earlier try.
+pub Recording is Json { earlier as "retries" }
+
+pub EarlierTry is Json {
+  retries as "count"
+  spells as "earlier_spells"
+}
 
 // The call that's made in each tick of some spells.
 spec fn calls_in(spells: [Ticks]) -> [Call] {
@@ -32,7 +37,7 @@ spec fn calls_in(spells: [Ticks]) -> [Call] {
 }
 
 pub fn record(played: Month) -> Recording {
-  claim result.seed == played.seed and result.is_over == played.is_over() and result.retries is none
+  claim result.seed == played.seed and result.is_over == played.is_over() and result.earlier is none
   claim calls_in(result.spells) == played.soundings[1..].map(sounding => sounding.call)
 
   var spells: List<Ticks> = [0]
@@ -49,27 +54,27 @@ pub fn record(played: Month) -> Recording {
 pub fn record_tries(played: Tries) -> Recording {
   claim result.seed == played.current.seed and result.is_over == played.current.is_over()
   claim calls_in(result.spells) == played.current.soundings[1..].map(sounding => sounding.call)
-  claim holds_retries_of(result.retries, played)
+  claim holds_earlier_try_of(result.earlier, played)
 
-  Recording { ..record(played.current), retries: record_retries(played) }
+  Recording { ..record(played.current), earlier: record_earlier_try(played) }
 }
 
-spec fn holds_retries_of(saved: Retries?, played: Tries) -> Bool {
-  retries = saved else return played.history.retries == 0 and played.earlier is none
-  retries.count == played.history.retries
-    and retries.landings == played.history.landings
-    and retries.retried_before == played.history.retried_before
+spec fn holds_earlier_try_of(saved: EarlierTry?, played: Tries) -> Bool {
+  recorded = saved else return played.history.retries == 0 and played.earlier is none
+  recorded.retries == played.history.retries
+    and recorded.landings == played.history.landings
+    and recorded.retried_before == played.history.retried_before
     and played.earlier is some(kept)
-    and calls_in(retries.earlier_spells) == kept.soundings[1..].map(sounding => sounding.call)
+    and calls_in(recorded.spells) == kept.soundings[1..].map(sounding => sounding.call)
 }
 
-fn record_retries(played: Tries) -> Retries? {
-  claim holds_retries_of(result, played)
+fn record_earlier_try(played: Tries) -> EarlierTry? {
+  claim holds_earlier_try_of(result, played)
 
   kept = try played.earlier
-  Retries {
-    count: played.history.retries,
-    earlier_spells: record(kept).spells,
+  EarlierTry {
+    retries: played.history.retries,
+    spells: record(kept).spells,
     landings: played.history.landings,
     retried_before: played.history.retried_before,
   }
@@ -81,19 +86,19 @@ spec fn has_followed(played: Month, calls: [Call]) -> Bool {
     and every tick in 0..ticks { played.soundings[tick + 1].call == calls[tick] }
 }
 
-pub fn Recording.replay(self) -> Month {
+fn replay_spells(seed: Seed, spells: [Ticks]) -> Month {
   // It makes the recorded calls in order, and stops short only if the month ends.
-  claim result.seed == @seed and has_followed(result, calls_in(@spells))
+  claim result.seed == seed and has_followed(result, calls_in(spells))
 
-  var played = Month(@seed)
-  for spell, ticks in @spells {
+  var played = Month(seed)
+  for spell, ticks in spells {
     // The month has followed every spell before this one.
-    invariant played.seed == @seed and has_followed(played, calls_in(@spells[..spell]))
+    invariant played.seed == seed and has_followed(played, calls_in(spells[..spell]))
 
     for done in 0..ticks {
       invariant has_followed(
         played,
-        calls_in(@spells[..spell]) + range_list(0, done).map(_ => call_in(spell)),
+        calls_in(spells[..spell]) + range_list(0, done).map(_ => call_in(spell)),
       )
 
       played.advance(call_in(spell))
@@ -103,26 +108,27 @@ pub fn Recording.replay(self) -> Month {
   played
 }
 
+pub fn Recording.replay(self) -> Month { replay_spells(@seed, @spells) }
+
 pub fn Recording.replay_tries(self) -> Tries {
   claim result.current.seed == @seed and has_followed(result.current, calls_in(@spells))
-  claim if @retries is none { result.history.retries == 0 and result.earlier is none }
-  claim if @retries is some(saved) {
-    result.history.retries == saved.count
+  claim if @earlier is none { result.history.retries == 0 and result.earlier is none }
+  claim if @earlier is some(saved) {
+    result.history.retries == saved.retries
       and result.history.landings == saved.landings
       and result.history.retried_before == saved.retried_before
       and result.earlier is some(kept)
-      and has_followed(kept, calls_in(saved.earlier_spells))
+      and has_followed(kept, calls_in(saved.spells))
   }
 
-  saved = @retries else return Tries(@replay())
-  earlier = Recording { seed: @seed, spells: saved.earlier_spells, is_over: false, retries: none }
+  saved = @earlier else return Tries(@replay())
   history = History {
-    retries: saved.count,
+    retries: saved.retries,
     retried_before: saved.retried_before,
     landings: saved.landings,
   }
 
-  Tries.restored(@replay(), earlier.replay(), history)
+  Tries.restored(@replay(), replay_spells(@seed, saved.spells), history)
 }
 
 // Whether a month has all that this recorded, so that it can be saved in its place with no loss.
@@ -136,17 +142,17 @@ pub fn Recording.is_part_of(self, known: Tries) -> Bool {
   }
 
   // Nor is a retry, a return or an earlier try, even at tick 0.
-  claim if result and @retries is not none {
+  claim if result and @earlier is not none {
     known.current.seed == @seed
       and begins_with(known.current, calls)
-      and holds_retries_of(@retries, known)
+      and holds_earlier_try_of(@earlier, known)
   }
 
-  if @retries is none {
+  if @earlier is none {
     return @leads_to(known.current) or (known.earlier is some(kept) and @leads_to(kept))
   }
 
-  @seed == known.current.seed and @retries == record_retries(known) and @leads_to(known.current)
+  @seed == known.current.seed and @earlier == record_earlier_try(known) and @leads_to(known.current)
 }
 
 // Whether a try begins with all of this one's calls.

@@ -236,7 +236,7 @@ test "going back and returning don't ask about this tab's own play, even with no
     expect (button, tab.is_visible("Replace the saved month?")) == (button, false)
   }
 
-  expect saved_month(tab).retries?.count == if is_full { 1 } else { 2 }
+  expect saved_month(tab).earlier?.retries == if is_full { 1 } else { 2 }
   tab.click("Pause")
   tab.store(:local, "month", `{"seed":7,"spells":[5],"is_over":false}`)
   tab.click("Return to the earlier try")

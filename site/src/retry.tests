@@ -55,7 +55,7 @@ test "there's no night to try again until a tick has passed" {
   tab.click("Try a night again")
   expect tab.is_disabled("Previous night") and tab.is_disabled("Next night")
   tab.click("Go back to night 1")
-  expect saved_month(tab).retries?.count == 1
+  expect saved_month(tab).earlier?.retries == 1
   tab.click("Pause")
   expect tab.is_disabled("Try a night again")
 }
@@ -180,7 +180,7 @@ test "a retried month comes home to its own record, and the next month starts wi
   expect text_of(tab, "#best") == "343,055,264" and text_of(tab, "#best-with-retries") == home
 
   tab.click("Play this sea again")
-  expect saved_month(tab).spells == [0] and saved_month(tab).retries?.count == 0
+  expect saved_month(tab).spells == [0] and saved_month(tab).earlier?.retries == 0
   expect text_of(tab, "#lead") == "Level"
   tab.click("Pause")
   expect text_of(tab, "#earlier") == "It came home after night 28, with 343,055,264 shrimp."
@@ -213,7 +213,7 @@ test "the try that got furthest outlasts a second retry and a reload, and return
   wait(1s)
   expect tab.is_visible("Paused") and tab.is_focused("Carry on")
   expect text_of(tab, "#night") == "Night 14 of 28" and text_of(tab, "#time").starts_with("17:00")
-  expect saved_month(tab).replay().tick() == 3170 and saved_month(tab).retries?.count == 2
+  expect saved_month(tab).replay().tick() == 3170 and saved_month(tab).earlier?.retries == 2
 }
 
 test "a scattered try is still there to return to, after going back to night 1 and a reload" {

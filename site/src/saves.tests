@@ -89,14 +89,14 @@ test "a save with an impossible count of retries is ignored" {
   tab = open_title(saved: with_retries(each(9223372036854775807, 1_000_000_001, -1)))
   expect tab.texts(css(".title .row > button")) == ["Begin the month"]
   tab.click("Begin the month")
-  expect saved_month(tab).retries is none
+  expect saved_month(tab).earlier is none
 }
 
 test "a save with a thousand retries carries on, and counts one more" {
   tab = open_title(saved: with_retries(1000))
   for button in ["Carry on from night 1", "Pause"] { tab.click(button) }
   go_back(tab, 1)
-  expect saved_month(tab).retries?.count == 1001
+  expect saved_month(tab).earlier?.retries == 1001
 }
 
 test "the last retry that can be counted is saved, and no more is offered" {
@@ -108,7 +108,7 @@ test "the last retry that can be counted is saved, and no more is offered" {
   tab.click("Carry on from night 1")
   wait(250ms)
   tab.click("Pause")
-  expect saved_month(tab).retries?.count == 1_000_000_000 and tab.is_disabled("Try a night again")
+  expect saved_month(tab).earlier?.retries == 1_000_000_000 and tab.is_disabled("Try a night again")
 }
 
 test "at the limit a return still works, and starting over allows retries again" {
@@ -117,13 +117,13 @@ test "at the limit a return still works, and starting over allows retries again"
   for button in ["Carry on from night 1", "Pause"] { tab.click(button) }
   expect tab.is_disabled("Try a night again")
   tab.click("Return to the earlier try")
-  expect tab.is_visible("Paused") and saved_month(tab).retries?.count == 1_000_000_000
+  expect tab.is_visible("Paused") and saved_month(tab).earlier?.retries == 1_000_000_000
   expect text_of(tab, "#night") == "Night 3 of 28" and text_of(tab, "#time").starts_with("14:00")
 
   start_over(tab)
   wait(250ms)
   tab.click("Pause")
-  expect saved_month(tab).spells == [5] and saved_month(tab).retries?.count == 0
+  expect saved_month(tab).spells == [5] and saved_month(tab).earlier?.retries == 0
   expect tab.is_enabled("Try a night again")
 }
 

@@ -48,7 +48,7 @@ test "a look at the earlier try's chart doesn't cost the race, unless the player
   for button in [last_button, "Give it up", "Pause"] { tab.click(button) }
   expect saved_month(tab).spells == [0]
   if last_button == "Try a new sea" {
-    expect saved_month(tab).seed != 1 and saved_month(tab).retries is none
+    expect saved_month(tab).seed != 1 and saved_month(tab).earlier is none
   } else {
     expect text_of(tab, "#earlier") == "It came home after night 28, with 305,566,838 shrimp."
   }
