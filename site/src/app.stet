@@ -10,45 +10,34 @@ import ./gauges { Counsel, Gauges, Lead }
 import ./given_up { GivenUp }
 import ./menus { PauseMenu, Title }
 import ./recording { Recording }
+import ./saves
 import ./stage { MonthStrip, Stage }
 import ./tries { Tries }
 
-// Play saves as it goes. So it begins only from the save, from a month that has all of the save in
-// it, or once the player has agreed to lose the save. If there was then no room to replace that
-// save, it isn't asked about again.
-claim before game.enter(next) {
-  next != :playing
-    or Recording.replay_tries called
-    or Recording.is_part_of returned true
+// The save is part of the month, or the player has agreed to lose it. If there was then no room to
+// replace that save, it isn't asked about again.
+spec fn has_checked_the_save() -> Bool {
+  Recording.is_part_of returned true
     or GivenUp.has returned true
     or dialog.confirm(title: "Replace the saved month?") returned true
 }
+
+// Play saves as it goes, so it begins only from the save itself, or after that check.
+claim before game.enter(next) {
+  next != :playing or Recording.replay_tries called or has_checked_the_save()
+}
+
+// Going back, returning and starting over save at once.
+claim before Tries.go_back(_, _) { has_checked_the_save() }
+claim before Tries.swap(_) { has_checked_the_save() }
+claim before Tries.start_over(_) { has_checked_the_save() }
 
 // A save is given up only if that very save is part of the month, or the player has agreed to lose
 // it. So one that they declined to replace is never remembered.
 claim before GivenUp.remember(_, save) {
   Recording.is_part_of(save, _) returned true
-    or (game.ask_to_replace(save) returned true
+    or (saves.ask_to_replace(save) returned true
       and dialog.confirm(title: "Replace the saved month?") returned true)
-}
-
-// Going back, returning and starting over save at once, so the same goes for them.
-claim before Tries.go_back(_, _) {
-  Recording.is_part_of returned true
-    or GivenUp.has returned true
-    or dialog.confirm(title: "Replace the saved month?") returned true
-}
-
-claim before Tries.swap(_) {
-  Recording.is_part_of returned true
-    or GivenUp.has returned true
-    or dialog.confirm(title: "Replace the saved month?") returned true
-}
-
-claim before Tries.start_over(_) {
-  Recording.is_part_of returned true
-    or GivenUp.has returned true
-    or dialog.confirm(title: "Replace the saved month?") returned true
 }
 
 // No new month drops the unfinished try that the player left for a chart, unless they give it up.

@@ -1,11 +1,12 @@
 // The two records. Each is the most that this tab has reached or any tab has stored.
 import storage
+import ./watcher { watcher }
 
-// A slot that has failed to save stops hearing other tabs, so each record has one that never saves.
-live stored_first = storage.slot("best", 0)
-live stored_second = storage.slot("best_with_retries", 0)
-live first = record("best", @stored_first)
-live second = record("best_with_retries", @stored_second)
+// The slots are made here, since Stet only keeps track of a saved key that's written in the call.
+live first_slot = storage.slot("best", 0)
+live second_slot = storage.slot("best_with_retries", 0)
+live first = record("best", @first_slot)
+live second = record("best_with_retries", @second_slot)
 
 pub live without_retries = @first.most
 pub live with_retries = @second.most
@@ -20,20 +21,20 @@ pub fn save() {
   @second.save()
 }
 
-helper record(key: Str, stored: storage.slot<Int>) {
+helper record(key: Str, slot: storage.slot<Int>) {
   var reached = 0
-  live saver = storage.slot(key, 0)
+  live stored = watcher(key, 0)
 
-  pub live most = max(@reached, stored.value)
-  pub live is_unsaved = @reached > stored.value
+  pub live most = max(@reached, @stored.value)
+  pub live is_unsaved = @reached > @stored.value
 
   pub fn raise(alive: Int) { @reached = max(@reached, alive) }
 
   pub fn save() {
-    stored.read_again()
+    @stored.read_again()
 
     // Only a save that works takes down the notice of one that failed.
-    if @is_unsaved or @saver.has_failed { @saver.set(@most) }
-    stored.read_again()
+    if @is_unsaved or slot.has_failed { slot.set(@most) }
+    @stored.read_again()
   }
 }

@@ -1,15 +1,13 @@
 // The game that's being played, and its clock.
 import browser
 import router
-import storage
 import widgets/dialog
 import ./advice
 import ./best
 import ./calendar { Night, ticks_per_day }
-import ./given_up { GivenUp }
 import ./logbook
 import ./month { Month, Seed }
-import ./recording { Recording }
+import ./saves
 import ./signal { Call }
 import ./tries { Tries }
 
@@ -54,17 +52,6 @@ tested claim @phase == :title
   or router.query("sea") is none
   or router.query("sea") == "{@current.seed}"
 
-const empty_save = Recording { seed: 1, spells: [], is_over: false }
-live saved_month = storage.slot("month", empty_save)
-pub live saved = @saved_month.found
-
-// A slot that has failed to save stops hearing other tabs. This one never saves, so it always shows
-// what's really stored.
-live stored_month = storage.slot("month", empty_save)
-
-// A save that this tab was free to replace, until it has had the room to do so.
-var given_up = GivenUp.nothing()
-
 pub live call: Call = if @phase == :title {
   advice.obedient_call(@current)
 } else if @holds.is_empty() {
@@ -96,7 +83,7 @@ pub action start(seed: Seed) {
 
   // The month that's on the screen has been given up already, but the title shows none.
   fresh = Tries(Month(seed))
-  if not await may_replace_save(if @phase == :title { fresh } else { @tries }) { return }
+  if not await saves.may_replace(if @phase == :title { fresh } else { @tries }) { return }
   take_up(fresh)
   save()
 }
@@ -105,7 +92,7 @@ pub action start_over() {
   skip if running
 
   if not await may_drop_try(hands_on: true) { return }
-  if not await may_replace_save(@tries) { return }
+  if not await saves.may_replace(@tries) { return }
   @tries.start_over()
   @progress = 0.0
   play()
@@ -113,20 +100,19 @@ pub action start_over() {
 }
 
 pub fn carry_on() {
-  @saved_month.read_again()
-  if @saved is some(latest) { take_up(latest.replay_tries()) }
+  if saves.open() is some(saved) { take_up(saved) }
 }
 
 pub action resume() {
   skip if running
 
-  if await may_replace_save(@tries) { play() }
+  if await saves.may_replace(@tries) { play() }
 }
 
 pub action go_back(night: Night) {
   skip if running
 
-  if not await may_replace_save(@tries) { return }
+  if not await saves.may_replace(@tries) { return }
   @tries.go_back(night)
   @progress = 0.0
   play()
@@ -136,7 +122,7 @@ pub action go_back(night: Night) {
 pub action return_to_earlier() {
   skip if running
 
-  if not await may_replace_save(@tries) { return }
+  if not await saves.may_replace(@tries) { return }
   @tries.swap()
   @progress = 0.0
   if @current.is_over() { return finish() }
@@ -151,41 +137,6 @@ fn may_drop_try(hands_on: Bool) -> Bool {
     "Give up your unfinished try?",
     detail: logbook.stopping_place(left),
     accept: "Give it up",
-    is_destructive: true,
-  )
-}
-
-// Asks the player, unless all that's saved is part of `known`. Other tabs can save during any
-// question, so this has to be the last one that its caller asks.
-fn may_replace_save(known: Tries) -> Bool {
-  loop {
-    latest = stored_save()
-    if @given_up.has(latest) { return true }
-    if not (latest.is_part_of(known) or await ask_to_replace(latest)) { return false }
-    if stored_save() == latest {
-      @given_up.remember(latest)
-      return true
-    }
-  }
-}
-
-// A tab that was frozen in the background hasn't heard of what the others have saved.
-fn stored_save() -> Recording {
-  @stored_month.read_again()
-  @stored_month.value
-}
-
-fn ask_to_replace(latest: Recording) -> Bool {
-  detail = if latest.is_over {
-    "Your last chart will be lost."
-  } else {
-    "It has reached night {latest.night()} in sea {latest.seed}, and will be lost."
-  }
-
-  await dialog.confirm(
-    "Replace the saved month?",
-    detail: if latest.earlier is none { detail } else { "{detail} So will the earlier try." },
-    accept: "Replace it",
     is_destructive: true,
   )
 }
@@ -219,8 +170,7 @@ fn finish() {
 }
 
 fn save() {
-  @saved_month.set(recording.record_tries(@tries))
-  if not @saved_month.has_failed { @given_up = GivenUp.nothing() }
+  saves.write(@tries)
   best.save()
 }
 

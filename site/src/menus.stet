@@ -2,6 +2,7 @@
 import widgets/dialog
 import ./game { Pace }
 import ./retry { RetryButton, ReturnButton }
+import ./saves
 
 pub view Title() {
   <section class="title">
@@ -11,7 +12,7 @@ pub view Title() {
     </p>
     <Instructions/>
     <div class="row">
-      if game.saved is some(saved) {
+      if saves.found is some(saved) {
         <button class="primary" autofocus on.click={game.carry_on()}>
           if saved.is_over { "See your last chart" } else { "Carry on from night {saved.night()}" }
         </button>
