@@ -8,6 +8,7 @@ import ./fingers
 import ./game
 import ./gauges { Counsel, Gauges, Lead }
 import ./given_up { GivenUp }
+import ./holds
 import ./menus { PauseMenu, Title }
 import ./recording { Recording }
 import ./saves
@@ -62,7 +63,7 @@ view Page() {
     class="dark"
     on.mount={fingers.listen(element)}
     on.keydown={press(event)}
-    on.keyup={game.release(:key(event.key))}
+    on.keyup={holds.release(:key(event.key))}
   >
     if game.phase == :finished { <Ending key={game.landing_count}/> } else { <Game/> }
     <dialog.ConfirmDialog/>
@@ -102,7 +103,7 @@ fn press(event: KeyEvent) {
   if event.repeat and event.key == " " { event.prevent_default() }
   if game.phase != :playing or event.ctrl or event.meta or event.alt { return }
   match event.key {
-    " " | "ArrowUp" => game.hold(:key(event.key), is_repeat: event.repeat)
+    " " | "ArrowUp" => holds.press(:key(event.key), is_repeat: event.repeat)
     "p" | "P" | "Escape" => if not event.repeat { game.pause() }
     else => return
   }

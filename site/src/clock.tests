@@ -4,9 +4,9 @@ import ./helpers { go_back, is_ringing, open_game, open_title, saved_month, star
 with test_tabs
 
 test "the pace sets how fast the hours pass" {
-  (pace, time) = each(("Gentle", "14:00"), ("Steady", "16:00"), ("Swift", "19:00"))
+  (label, time) = each(("Gentle", "14:00"), ("Steady", "16:00"), ("Swift", "19:00"))
   tab = open_title()
-  tab.click(pace)
+  tab.click(label)
   tab.click("Begin the month")
   wait(2s)
   expect text_of(tab, "#time").starts_with(time)

@@ -1,6 +1,8 @@
 // The title card and the pause menu.
 import widgets/dialog
-import ./game { Pace }
+import ./address
+import ./clock { Pace }
+import ./game
 import ./retry { RetryButton, ReturnButton }
 import ./saves
 
@@ -16,9 +18,9 @@ pub view Title() {
         <button class="primary" autofocus on.click={game.carry_on()}>
           if saved.is_over { "See your last chart" } else { "Carry on from night {saved.night()}" }
         </button>
-        <button on.click={game.start(game.first_seed())}>"Begin a new month"</button>
+        <button on.click={game.start(address.first_seed())}>"Begin a new month"</button>
       } else {
-        <button class="primary" autofocus on.click={game.start(game.first_seed())}>
+        <button class="primary" autofocus on.click={game.start(address.first_seed())}>
           "Begin the month"
         </button>
       }
@@ -82,7 +84,7 @@ view Instructions() {
 view PaceChoice() {
   <div class="segmented" role="group" aria-label="Pace">
     for pace in Pace.all {
-      <button aria-pressed={pace == game.pace} on.click={game.choose_pace(pace)}>
+      <button aria-pressed={pace == clock.pace} on.click={clock.choose_pace(pace)}>
         {pace.label}
       </button>
     }

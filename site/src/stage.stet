@@ -1,7 +1,9 @@
 // The canvas that the game is played on, and the strip of the month below it.
 import browser
 import ./calendar { night_count, night_of, ticks_per_hour }
+import ./clock
 import ./game
+import ./holds
 import ./paint/brush
 import ./paint/overview
 import ./paint/scene
@@ -13,10 +15,10 @@ pub view Stage() {
     role="img"
     tabindex="-1"
     aria-label="The sea, by depth and time. {if game.call == :rise { "The bell is ringing." } else { "The bell is silent." }}"
-    on.pointerdown={if event.button == 0 { game.hold(:pointer(event.id)) }}
+    on.pointerdown={if game.phase == :playing and event.button == 0 { holds.press(:pointer(event.id)) }}
     on.pointermove={}
-    on.pointerup={game.release(:pointer(event.id))}
-    on.pointercancel={game.release(:pointer(event.id))}
+    on.pointerup={holds.release(:pointer(event.id))}
+    on.pointercancel={holds.release(:pointer(event.id))}
     on.contextmenu.prevent={}
     on.mount={await animate(element)}
   ></canvas>
@@ -31,7 +33,7 @@ fn animate(canvas: HTMLCanvasElement) {
     if game.phase == :paused and not is_stale { continue }
     pen = brush.fitted_pen(canvas) else continue
     (painted_size, painted_landing) = ((width, height), game.landing_count)
-    scene.paint(pen, width, height, game.tries, game.call, game.progress)
+    scene.paint(pen, width, height, game.tries, game.call, clock.progress)
   }
 }
 
