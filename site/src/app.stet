@@ -47,7 +47,7 @@ claim before Tries.start_over(_) {
     or dialog.confirm(title: "Give up your unfinished try?") returned true
 }
 
-claim before game.take_up(_) {
+claim before game.take_up(_, _) {
   Recording.replay_tries called
     or Tries.try_at_risk(hands_on: false) returned none
     or dialog.confirm(title: "Give up your unfinished try?") returned true
@@ -65,7 +65,7 @@ view Page() {
     on.keydown={press(event)}
     on.keyup={holds.release(:key(event.key))}
   >
-    if game.phase == :finished { <Ending key={game.landing_count}/> } else { <Game/> }
+    if game.phase == :finished { <Ending key={game.try_changes}/> } else { <Game/> }
     <dialog.ConfirmDialog/>
   </main>
 }

@@ -18,8 +18,8 @@ pub var phase = Phase.title
 pub var tries = demonstration()
 pub live current = @tries.current
 
-// This changes at each retry, return and handing on, when what was painted of the old try is stale.
-pub live landing_count = @tries.history.landings.size
+// This goes up at each change of try, when whatever was painted of the old one is stale.
+pub var try_changes = 0
 
 // The chart is shown just when the month is over, and no hold or press lasts outside of play.
 tested claim (@phase == :finished) == @current.is_over()
@@ -42,6 +42,10 @@ fn demonstration() -> Tries {
 
 pub fn random_seed() -> Seed { 1 + Random.below(month.last_seed) }
 
+pub fn carry_on() {
+  if saves.open() is some(saved) { take_up(saved, is_saved: true) }
+}
+
 // Begins a month that's handed nothing, whatever its sea.
 pub action start(seed: Seed) {
   skip if running
@@ -51,8 +55,7 @@ pub action start(seed: Seed) {
   // The month that's on the screen has been given up already, but the title shows none.
   fresh = Tries(Month(seed))
   if not await saves.may_replace(if @phase == :title { fresh } else { @tries }) { return }
-  take_up(fresh)
-  save()
+  take_up(fresh, is_saved: false)
 }
 
 pub action start_over() {
@@ -61,19 +64,7 @@ pub action start_over() {
   if not await unfinished.may_drop(@tries, hands_on: true) { return }
   if not await saves.may_replace(@tries) { return }
   @tries.start_over()
-  clock.reset()
-  play()
-  save()
-}
-
-pub fn carry_on() {
-  if saves.open() is some(saved) { take_up(saved) }
-}
-
-pub action resume() {
-  skip if running
-
-  if await saves.may_replace(@tries) { play() }
+  show_new_try(:playing)
 }
 
 pub action go_back(night: Night) {
@@ -81,9 +72,7 @@ pub action go_back(night: Night) {
 
   if not await saves.may_replace(@tries) { return }
   @tries.go_back(night)
-  clock.reset()
-  play()
-  save()
+  show_new_try(:playing)
 }
 
 pub action return_to_earlier() {
@@ -91,21 +80,27 @@ pub action return_to_earlier() {
 
   if not await saves.may_replace(@tries) { return }
   @tries.swap()
+  show_new_try(:paused)
+}
+
+fn take_up(take chosen: Tries, is_saved: Bool) {
+  @tries = chosen
+  show_new_try(:playing, is_saved: is_saved)
+}
+
+// Every change of try ends here. One that's over goes to its chart, and any other to `next`.
+fn show_new_try(next: Phase, is_saved: Bool = false) {
+  @try_changes += 1
   clock.reset()
   if @current.is_over() { return finish() }
-  enter(:paused)
-  save()
+  enter(next)
+  if not is_saved { save() }
 }
 
-fn take_up(take chosen: Tries) {
-  @tries = chosen
-  clock.reset()
-  if @current.is_over() { finish() } else { play() }
-}
+pub action resume() {
+  skip if running
 
-fn play() {
-  enter(:playing)
-  Window.focus("sea")
+  if await saves.may_replace(@tries) { enter(:playing) }
 }
 
 pub fn pause() {
@@ -130,10 +125,12 @@ fn save() {
   best.save()
 }
 
-// A release may go unheard once the sea is covered or gone, so no hold outlasts a phase.
 fn enter(next: Phase) {
   @phase = next
+
+  // A release may go unheard once the sea is covered or gone, so no hold outlasts a phase.
   holds.clear()
+  if next == :playing { Window.focus("sea") }
 }
 
 task pause_when_away {

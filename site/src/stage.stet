@@ -15,7 +15,9 @@ pub view Stage() {
     role="img"
     tabindex="-1"
     aria-label="The sea, by depth and time. {if game.call == :rise { "The bell is ringing." } else { "The bell is silent." }}"
-    on.pointerdown={if game.phase == :playing and event.button == 0 { holds.press(:pointer(event.id)) }}
+    on.pointerdown={
+      if game.phase == :playing and event.button == 0 { holds.press(:pointer(event.id)) }
+    }
     on.pointermove={}
     on.pointerup={holds.release(:pointer(event.id))}
     on.pointercancel={holds.release(:pointer(event.id))}
@@ -25,14 +27,14 @@ pub view Stage() {
 }
 
 fn animate(canvas: HTMLCanvasElement) {
-  var painted_size = (0.0, 0.0), painted_landing = 0
+  var painted_size = (0.0, 0.0), painted_try = 0
   loop {
     _ = await Window.next_frame()
     (width, height) = (F64(canvas.client_width), F64(canvas.client_height))
-    is_stale = painted_size != (width, height) or game.landing_count != painted_landing
+    is_stale = painted_size != (width, height) or game.try_changes != painted_try
     if game.phase == :paused and not is_stale { continue }
     pen = brush.fitted_pen(canvas) else continue
-    (painted_size, painted_landing) = ((width, height), game.landing_count)
+    (painted_size, painted_try) = ((width, height), game.try_changes)
     scene.paint(pen, width, height, game.tries, game.call, clock.progress)
   }
 }
@@ -48,7 +50,7 @@ pub view MonthStrip() {
 
 // The whole month is too slow to paint in every frame, so this paints only the nights that change.
 fn animate_strip(canvas: HTMLCanvasElement) {
-  var painted_tick = 0, painted_size = (0, 0), painted_landing = 0
+  var painted_tick = 0, painted_size = (0, 0), painted_try = 0
   loop {
     _ = await Window.next_frame()
 
@@ -57,7 +59,7 @@ fn animate_strip(canvas: HTMLCanvasElement) {
     pen = brush.fitted_pen(canvas) else continue
     tick = game.current.tick()
     size = (canvas.width, canvas.height)
-    is_stale = size != painted_size or tick < painted_tick or game.landing_count != painted_landing
+    is_stale = size != painted_size or tick < painted_tick or game.try_changes != painted_try
     if not is_stale and tick < painted_tick + ticks_per_hour { continue }
 
     (first, last) = if is_stale {
@@ -71,6 +73,6 @@ fn animate_strip(canvas: HTMLCanvasElement) {
       overview.paint_strip_night(pen, width, height, game.current, night)
     }
 
-    (painted_tick, painted_size, painted_landing) = (tick, size, game.landing_count)
+    (painted_tick, painted_size, painted_try) = (tick, size, game.try_changes)
   }
 }
