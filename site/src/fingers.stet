@@ -1,64 +1,44 @@
-// Lets a finger press a button while another is on the screen, when a browser sends no click. It
-// also keeps a double tap from answering the question that it opens.
+// Lets a finger press a button while another is on the screen, when a browser sends no click.
 import browser
+import ./double_taps
 
-// A tap is the rest of a double tap if it lands this soon after the first, and this near to it.
-const double_tap_time = 500ms
-const double_tap_pixels = 48.0
+// Whether the latest touch joined another, so that the page has to click the button itself.
+var has_second_finger = false
 
-// A tap on a button, with the dialogs that were open before the button acted.
-data Tap { x: F64, y: F64, dialogs: List<HTMLDialogElement> }
+// Whether the latest touch is the rest of a double tap, and mustn't click at all.
+var is_dropped = false
 
-// Whether the browser's own click is unwanted for the latest touch.
-var is_click_unwanted = false
-
-// The button that each finger landed on. One that appears under a finger later isn't pressed.
-var landings = Map<Int, HTMLButtonElement>()
-
-var recent_tap: Tap? = none
+// The button that each finger went down on. One that appears under a finger later isn't pressed.
+var touched_buttons = Map<Int, HTMLButtonElement>()
 
 pub fn listen(page: HTMLElement) {
   // A dialog doesn't let a pointerdown bubble out of it.
-  page.on_pointerdown(event => land(event), capture: true)
+  page.on_pointerdown(event => touch(event), capture: true)
   page.on_pointerup(event => if event.pointer_type == "touch" { lift(event) })
-  page.on_touchend(event => if @is_click_unwanted and event.cancelable { event.prevent_default() })
+
+  // This stops the browser's own click. If one came as well as the page's, a button would act
+  // twice.
+  page.on_touchend(event => {
+    if (@has_second_finger or @is_dropped) and event.cancelable { event.prevent_default() }
+  })
 }
 
-// A mouse, a pen and a touch's first finger are all primary, and get the browser's own click. If a
-// browser did send one for another finger as well, the button would act twice.
-fn land(pointer: browser.PointerEvent) {
-  is_dropped = lands_on_what_it_opened(pointer)
-  @is_click_unwanted = is_dropped or not pointer.is_primary
-  if pointer.is_primary { @landings.clear() }
-  if not is_dropped and pointer.target_element?.closest("button:enabled") is some(button) {
-    @landings[pointer.pointer_id] = button
+// A mouse, a pen and a touch's first finger are all primary, and get the browser's own click.
+fn touch(pointer: browser.PointerEvent) {
+  @has_second_finger = not pointer.is_primary
+  @is_dropped = double_taps.should_drop(pointer)
+  if pointer.is_primary { @touched_buttons.clear() }
+  if not @is_dropped and pointer.target_element?.closest("button:enabled") is some(button) {
+    @touched_buttons[pointer.pointer_id] = button
   }
-}
-
-// Stet drops such a tap by itself only if both taps of the two had the browser's own click.
-fn lands_on_what_it_opened(pointer: browser.PointerEvent) -> Bool {
-  first = @recent_tap else return false
-  target = pointer.target_element else return false
-  target.closest("dialog") is some(dialog)
-    and not first.dialogs.has(dialog)
-    and target.closest("[data-allow-double-press]") is none
-    and (pointer.client_x - first.x).hypot(pointer.client_y - first.y) < double_tap_pixels
 }
 
 action lift(finger: browser.PointerEvent) {
   overlap if running
 
-  button = @landings.swap_remove(finger.pointer_id) else return
+  button = @touched_buttons.swap_remove(finger.pointer_id) else return
   (x, y) = (finger.client_x, finger.client_y)
   if not button.contains(document.element_from_point(x, y)) { return }
-  remember(Tap { x, y, dialogs: document.query_selector_all("dialog") })
-  if @is_click_unwanted { await button.click() }
-}
-
-action remember(tap: Tap) {
-  restart if running
-
-  @recent_tap = tap
-  await sleep(double_tap_time)
-  @recent_tap = none
+  double_taps.remember(x, y)
+  if @has_second_finger { await button.click() }
 }
