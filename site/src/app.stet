@@ -8,7 +8,7 @@ import ./fingers
 import ./game
 import ./gauges { Counsel, Gauges, Lead }
 import ./given_up { GivenUp }
-import ./holds
+import ./keys
 import ./menus { PauseMenu, Title }
 import ./recording { Recording }
 import ./saves
@@ -62,8 +62,8 @@ view Page() {
   <main
     class="dark"
     on.mount={fingers.listen(element)}
-    on.keydown={press(event)}
-    on.keyup={holds.release(:key(event.key))}
+    on.keydown={keys.press(event)}
+    on.keyup={keys.release(event)}
   >
     if game.phase == :finished { <Ending key={game.try_changes}/> } else { <Game/> }
     <dialog.ConfirmDialog/>
@@ -96,17 +96,4 @@ view Game() {
     }
     if game.phase == :paused { <PauseMenu/> }
   </div>
-}
-
-fn press(event: KeyEvent) {
-  // A Space that's still held when the month ends would scroll the chart away.
-  if event.repeat and event.key == " " { event.prevent_default() }
-  if game.phase != :playing or event.ctrl or event.meta or event.alt { return }
-  match event.key {
-    " " | "ArrowUp" => holds.press(:key(event.key), is_repeat: event.repeat)
-    "p" | "P" | "Escape" => if not event.repeat { game.pause() }
-    else => return
-  }
-
-  event.prevent_default()
 }

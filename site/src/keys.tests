@@ -52,7 +52,7 @@ test "after a pause, Space rings the bell and doesn't press Pause again" {
 test "the browser's shortcuts and the right button do nothing, and a capital P pauses" {
   tab = open_game()
   wait(1s)
-  for keys in ["ctrl+space", "alt+up", "ctrl+p"] { tab.press(keys) }
+  for shortcut in ["ctrl+space", "alt+up", "ctrl+p"] { tab.press(shortcut) }
   tab.right_click(css("#sea"))
   wait(1s)
   expect not tab.is_visible("Paused")

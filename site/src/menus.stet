@@ -3,6 +3,7 @@ import widgets/dialog
 import ./address
 import ./clock { Pace }
 import ./game
+import ./keys
 import ./retry { RetryButton, ReturnButton }
 import ./saves
 
@@ -34,7 +35,7 @@ pub view PauseMenu() {
     class.has-return={game.tries.earlier is not none}
     aria-label="Paused"
     on.close={game.resume()}
-    on.keydown={ignore_if_held(event)}
+    on.keydown={keys.ignore_if_held(event)}
   >
     <div class="stack">
       <h2>"Paused"</h2>
@@ -43,19 +44,14 @@ pub view PauseMenu() {
       <div class="row">
         <button class="primary" autofocus on.click={game.resume()}>"Carry on"</button>
         <RetryButton/>
-        <button on.click={start_over()}>"Start over"</button>
+        <button on.click={ask_to_start_over()}>"Start over"</button>
       </div>
       <ReturnButton/>
     </div>
   </dialog.Dialog>
 }
 
-// A key that was held as a menu opened goes on repeating, and would close it.
-pub fn ignore_if_held(event: KeyEvent) {
-  if event.repeat and event.key is " " | "Enter" | "Escape" { event.prevent_default() }
-}
-
-action start_over() {
+action ask_to_start_over() {
   skip if running
 
   if await dialog.confirm(

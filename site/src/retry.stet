@@ -3,8 +3,8 @@ import icons { Icon }
 import widgets/dialog
 import ./calendar { Night }
 import ./game
+import ./keys
 import ./logbook
-import ./menus { ignore_if_held }
 
 pub view RetryButton(is_too_soon: Bool = false) {
   var is_choosing = false
@@ -31,7 +31,7 @@ view NightChoice(on.answer: Night?) {
     class="night-choice"
     aria-label="Choose a night"
     on.close={on.answer(none)}
-    on.keydown={ignore_if_held(event)}
+    on.keydown={keys.ignore_if_held(event)}
   >
     <div class="stack">
       <h2>"Which night?"</h2>
