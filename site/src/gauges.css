@@ -64,6 +64,8 @@ dd { margin: 0; line-height: 2.1rem; white-space: nowrap }
   text-align: center;
 }
 
+#advice.urgent { color: var(--blood) }
+
 @media (max-width: 62rem) {
   .gauges { gap: 0.25rem 0.5rem; font-size: 0.8rem }
   .lead-gauge { top: 0.1rem; left: 0.25rem; padding-top: 0.1rem; font-size: 0.75rem }

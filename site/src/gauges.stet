@@ -55,5 +55,5 @@ pub view Lead() {
 pub view Counsel() {
   live latest = advice.advise(game.current, game.call)
 
-  <p id="advice" role="status" class.hunted={@latest.is_urgent}>{@latest.words}</p>
+  <p id="advice" role="status" class.urgent={@latest.is_urgent}>{@latest.words}</p>
 }

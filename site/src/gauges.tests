@@ -33,7 +33,7 @@ test "a swarm that's held up past dawn is hunted" {
 test "a starving swarm is told urgently when to hold, until the bell is held" {
   tab = open_title(saved: `{"seed":1,"spells":[300],"is_over":false}`)
   tab.click("Carry on from night 2")
-  urgent = "#advice.hunted"
+  urgent = "#advice.urgent"
   expect text_of(tab, urgent) == "They’re starving, and there’s dark water ahead. Hold now."
   tab.key_down("space")
   expect text_of(tab, urgent) == "They’re starving. Steer them into the green."
