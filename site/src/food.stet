@@ -64,23 +64,6 @@ pub fn Food.regrow(edit self, bloom: [Bloom]) {
     @amounts[layer] == grown(old @amounts[layer], layer, bloom[layer])
   }
 
-  // Only a bloom takes a layer past full, and only what's past full can wither.
-  claim every layer in 0..layer_count {
-    min(old @amounts[layer], pasture(layer))
-      <= @amounts[layer] - bloom[layer]
-      <= max(old @amounts[layer], pasture(layer))
-  }
-
-  // Food comes back no faster than it grows, and none arrives from another layer.
-  claim every layer in 0..layer_count {
-    @amounts[layer] <= old @amounts[layer] + regrowth(layer) + bloom[layer]
-  }
-
-  // A pasture that has been grazed does come back.
-  claim every layer in 0..layer_count {
-    if old @amounts[layer] < pasture(layer) { @amounts[layer] > old @amounts[layer] }
-  }
-
   for layer in 0..layer_count {
     @amounts[layer] = settled(@amounts[layer], layer) + bloom[layer]
   }

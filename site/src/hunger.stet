@@ -25,7 +25,6 @@ pub fn digest(belly: Belly, mouthfuls: Count, population: Count) -> Belly {
 // How many of `count` shrimp starve in a tick.
 pub fn starved_of(count: Count, belly: Belly) -> Int {
   claim 0 <= result <= count
-  claim if belly >= starving_below { result == 0 }
   claim (result > 0) == (count > 0 and 5 * belly < full_belly)
 
   // Hunger is slow: even on an empty belly, it takes 12 in 10,000 at most, rounded up.

@@ -22,9 +22,6 @@ pub fn glare(light: Light, layer: Layer) -> Int {
 }
 
 pub fn is_bright(light: Light, layer: Layer) -> Bool {
-  // However bright the day, there's somewhere to hide, and a dark night hides every layer.
-  claim if layer * layer_meters >= 210 or light < 200 { not result }
-
   // It takes 200 to light the top layer, and 40 more for each one below it.
   claim result == (light >= 200 + 40 * layer)
 

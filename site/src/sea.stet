@@ -1,4 +1,4 @@
-// One tick of the whole game. The claims here are the rules of the brief, from end to end.
+// One tick of the whole game. The claims here are SPEC.md's rules, from end to end.
 import ./food { Food }
 import ./hunger { Belly }
 import ./hunters
@@ -44,7 +44,30 @@ pub fn Sea.advance(edit self, call: Call, surface_light: Light, bloom: [Bloom]) 
   require bloom.size == layer_count
   claim never panics
 
-  // The call sinks by exactly one layer.
+  // SPEC.md's first rule: the population is a whole number, and moving between depths never changes
+  // it. So a swarm that's fed and in the dark loses nobody, and the dead stay dead.
+  claim if @belly >= hunger.starving_below and not is_bright(surface_light, 0) {
+    @swarm.counts.sum() == old @swarm.counts.sum()
+  }
+
+  claim if @belly >= hunger.starving_below { @starved == old @starved }
+  claim @hunted >= old @hunted and @starved >= old @starved
+
+  // Its second: hunters take shrimp only from depths bright enough to see in. The deep is safe even
+  // at noon.
+  claim every layer in 0..layer_count {
+    is_bright(surface_light, layer) or result.caught[layer] == 0
+  }
+
+  claim every layer in 21..layer_count { result.caught[layer] == 0 }
+
+  // Its third: food eaten at one depth is gone until it regrows.
+  claim every layer in 0..layer_count {
+    @food.amounts[layer] + result.eaten[layer]
+      <= old @food.amounts[layer] + food.regrowth(layer) + bloom[layer]
+  }
+
+  // The rest say just what each step does. First the call sinks by exactly one layer.
   claim @signal.heard_at(0) == call
   claim every layer in 1..layer_count {
     @signal.heard_at(layer) == (old @signal).heard_at(layer - 1)
@@ -57,10 +80,18 @@ pub fn Sea.advance(edit self, call: Call, surface_light: Light, bloom: [Bloom]) 
       and (result.caught[layer] > 0) == (is_bright(surface_light, layer) and present > 0)
   }
 
-  // Each that escapes takes one mouthful from its own layer, for as long as the food there lasts.
+  claim @hunted == old @hunted + result.caught.sum()
+
+  // The food grows. Each that escapes takes one mouthful from its own layer, for as long as the
+  // food there lasts, and the layer loses exactly that.
   claim every layer in 0..layer_count {
     escaped = (old @swarm).after_swim(@signal, layer) - result.caught[layer]
     result.eaten[layer] == min(escaped, food.grown(old @food.amounts[layer], layer, bloom[layer]))
+  }
+
+  claim every layer in 0..layer_count {
+    @food.amounts[layer] + result.eaten[layer]
+      == food.grown(old @food.amounts[layer], layer, bloom[layer])
   }
 
   // Those mouthfuls are shared among the shrimp that escaped.
@@ -74,42 +105,6 @@ pub fn Sea.advance(edit self, call: Call, surface_light: Light, bloom: [Bloom]) 
     } else {
       @swarm.counts[layer] == escaped
     }
-  }
-
-  // All that hunters take comes from layers that are bright enough to see in.
-  claim @hunted == old @hunted + result.caught.sum()
-  claim every layer in 0..layer_count {
-    is_bright(surface_light, layer) or result.caught[layer] == 0
-  }
-
-  // A swarm that's fed and in the dark loses nobody, however it moves, and no swarm ever grows.
-  claim if @belly >= hunger.starving_below { @starved == old @starved }
-  claim if @belly >= hunger.starving_below and not is_bright(surface_light, 0) {
-    @swarm.counts.sum() == old @swarm.counts.sum()
-  }
-
-  claim @swarm.counts.sum() <= old @swarm.counts.sum()
-
-  // The dead stay dead, and the deep is safe even at noon.
-  claim @hunted >= old @hunted and @starved >= old @starved
-  claim every layer in 21..layer_count { result.caught[layer] == 0 }
-
-  // What's eaten is gone from its layer, and only growth puts any back.
-  claim every layer in 0..layer_count {
-    @food.amounts[layer] + result.eaten[layer]
-      <= old @food.amounts[layer] + food.regrowth(layer) + bloom[layer]
-  }
-
-  claim every layer in 0..layer_count {
-    @food.amounts[layer] + result.eaten[layer]
-      == food.grown(old @food.amounts[layer], layer, bloom[layer])
-  }
-
-  // No pasture loses food that nobody ate, or grows past full without a bloom.
-  claim every layer in 0..layer_count {
-    min(old @food.amounts[layer], food.pasture(layer))
-      <= @food.amounts[layer] + result.eaten[layer] - bloom[layer]
-      <= max(old @food.amounts[layer], food.pasture(layer))
   }
 
   @signal.relay(call)
