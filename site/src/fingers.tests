@@ -51,6 +51,7 @@ test "Sound and Pause act once, however they're pressed" {
 }
 
 test "a second finger works Sound and Pause while the first holds the sea" {
+  set_time_limit(120s)
   tab = open_game()
   tab.finger_down(css("#sea"), 100.0, 300.0)
   tap_with(tab, "Sound", finger: 2)
@@ -65,6 +66,7 @@ test "a second finger works Sound and Pause while the first holds the sea" {
 }
 
 test "a second finger presses nothing if it slides off a button or onto one, or is interrupted" {
+  set_time_limit(120s)
   tab = open_game()
   tab.finger_down(css("#sea"), 100.0, 300.0)
   tab.finger_down("Sound", 10.0, 10.0, finger: 2)

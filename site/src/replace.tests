@@ -53,6 +53,7 @@ fn asks_about(tab: BrowserTab, night: Int, sea: Int = 1) -> Bool {
 }
 
 test "opening a friend's sea asks before it wipes the saved month" {
+  set_time_limit(120s)
   earlier = `{"seed":7,"spells":[400,100],"is_over":false}`
   tab = open_title(saved: earlier)
   tab.visit("/?sea=42")

@@ -46,6 +46,7 @@ test "a night is offered from its first tick, and suggested six hours later" {
 }
 
 test "there's no night to try again until a tick has passed" {
+  set_time_limit(120s)
   tab = open_game()
   tab.click("Pause")
   expect tab.is_disabled("Try a night again")

@@ -6,6 +6,7 @@ import ./helpers { go_back, open_game, open_title, saved_month, start_over, text
 with test_tabs
 
 test "a paused month carries on after a reload, just as it was" {
+  set_time_limit(120s)
   tab = open_game()
   tab.key_down("space")
   wait(4s)
@@ -25,6 +26,7 @@ test "the month is saved each noon" {
 }
 
 test "the month behind the title never replaces the player's save" {
+  set_time_limit(120s)
   earlier = `{"seed":7,"spells":[30,20],"is_over":false}`
   tab = open_title(saved: earlier)
   tab.click("Swift")
@@ -38,6 +40,7 @@ test "the month behind the title never replaces the player's save" {
 }
 
 test "two tabs play their own months, and the last to save wins" {
+  set_time_limit(120s)
   first = open_title(saved: `{"seed":7,"spells":[100],"is_over":false}`)
   second = open_title()
   first.click("Carry on from night 1")

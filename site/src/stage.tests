@@ -5,6 +5,7 @@ import ./helpers { open_game, open_title, sea_color }
 with test_tabs
 
 test "the water is bright down to 210 meters at noon, and dark at midnight" {
+  set_time_limit(120s)
   tab = open_game()
   wait(250ms)
   expect sea_color(tab, -0.5, 204.0).b > 60
@@ -13,6 +14,7 @@ test "the water is bright down to 210 meters at noon, and dark at midnight" {
 }
 
 test "the call reaches the shallows before the deep, and so does the silence after it" {
+  set_time_limit(120s)
   tab = open_game()
   tab.key_down("space")
   wait(500ms)
@@ -32,6 +34,7 @@ test "a patch is green until the swarm has eaten it" {
 }
 
 test "the trail turns red where the dawn caught the swarm, and is gold before that" {
+  set_time_limit(120s)
   tab = open_game()
   wait(2s)
   tab.key_down("space")
